@@ -1,0 +1,71 @@
+// A source that counts how often it's asked, and fails when it's told to.
+data Tape { items: List<Text>, at: Size = 0, asks: Int = 0, jams_at: Size? = none }
+data Jammed {}
+
+fn play(edit tape: Tape) -> Text? {
+  tape.asks += 1
+  if tape.jams_at == tape.at {
+    tape.jams_at = none
+    fail Jammed {}
+  }
+
+  item = try tape.items.get(tape.at)
+  tape.at += 1
+  item
+}
+
+fn stream_of(words: Str, jams_at: Size? = none) -> (Stream<Tape, Text>, Reader<Tape, Text>) {
+  Stream.new(Tape { items: words.words().map(word => Text(word)), jams_at })
+}
+
+test "items are pulled one at a time, and aren't kept once they're read" {
+  var (stream, reader) = stream_of("a b")
+  expect stream.source.asks == 0
+  expect stream.next(reader, play) == "a" and stream.source.asks == 1
+  expect stream.next(reader, play) == "b" and stream.source.asks == 2
+  expect stream.position(reader) == 2 and stream.buffered_count() == 0
+  expect not stream.is_exhausted
+}
+
+test "a peek pulls just as far as it looks, and doesn't move the reader" {
+  var (stream, reader) = stream_of("a b c d")
+  expect stream.peek(reader, play, 2) == "c" and stream.peek(reader, play) == "a"
+  expect stream.next(reader, play) == "a" and stream.peek(reader, play, 1) == "c"
+  expect stream.source.asks == 3 and stream.pulled_count() == 3 and stream.buffered_count() == 2
+}
+
+test "an exhausted source is never asked again" {
+  var (stream, reader) = stream_of("a")
+  expect stream.peek(reader, play, 5) is none and stream.is_exhausted
+  expect stream.next(reader, play) == "a"
+  expect stream.next(reader, play) is none and stream.peek(reader, play) is none
+  expect stream.position(reader) == 1 and stream.source.asks == 2
+}
+
+test "an empty source has no items" {
+  var (stream, reader) = stream_of("")
+  expect stream.next(reader, play) is none and stream.next(reader, play) is none
+  expect stream.position(reader) == 0 and stream.source.asks == 1
+}
+
+test "a peek can look as far as an Int can count" {
+  var (stream, reader) = stream_of("a b")
+  expect stream.next(reader, play) == "a"
+  expect stream.peek(reader, play, Int.max_value()) is none
+  expect stream.next(reader, play) == "b"
+}
+
+test "a failed fetch keeps what was pulled before it, and is tried again" {
+  var (stream, reader) = stream_of("a b c", jams_at: 2)
+  expect stream.peek(reader, play, 2) fails Jammed {}
+  expect stream.position(reader) == 0 and not stream.is_exhausted
+  for word in ["a", "b", "c"] { expect stream.next(reader, play) == word }
+  expect stream.source.asks == 4
+}
+
+test "an item that is itself none isn't taken for the end" {
+  var (stream, reader) = Stream<List<Int?>, Int?>.new([some(1), none])
+  expect stream.next(reader, (edit items) => items.pop()) is some(none)
+  expect stream.next(reader, (edit items) => items.pop()) is some(some(1))
+  expect stream.next(reader, (edit items) => items.pop()) is none
+}
