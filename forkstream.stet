@@ -17,6 +17,13 @@ pub type Distance = Int where it >= 0
 // A place in a stream that moves forward as it's read.
 pub type Reader<Source, Item> { id: Id<Int> }
 
+// A call was given a handle that has been released. The call changes nothing.
+pub data Released {}
+
+Released is Shown {
+  fn text(self) -> Text { "the reader or mark has been released" }
+}
+
 // Owns a source and the items that have been pulled from it. It's unique because a copy would pull
 // the same items a second time.
 pub unique type Stream<Source: Owned, Item: Owned + Copy> {
@@ -40,7 +47,7 @@ pub fn Stream.next<Source: Owned, Item: Owned + Copy, E>(
   edit self,
   reader: Reader<Source, Item>,
   fetch: fn(edit Source) -> Item? fails E,
-) -> Item? fails E {
+) -> Item? fails Released | E {
   position = @position(reader)
   if not @fill(position, 0, fetch) { return none }
   @positions.at(reader.id) = position + 1
@@ -54,20 +61,46 @@ pub fn Stream.peek<Source: Owned, Item: Owned + Copy, E>(
   reader: Reader<Source, Item>,
   fetch: fn(edit Source) -> Item? fails E,
   distance: Distance = 0,
-) -> Item? fails E {
+) -> Item? fails Released | E {
   position = @position(reader)
   if not @fill(position, distance, fetch) { return none }
   @buffer.get(position + distance)
 }
 
+// Returns a new reader at the same place, which then moves independently.
+pub fn Stream.fork(edit self, reader: Reader<Source, Item>) -> Reader<Source, Item> fails Released {
+  Reader { id: @open(@position(reader)) }
+}
+
+// Ends a reader, and drops the items that only it could reach.
+pub fn Stream.release(edit self, reader: Reader<Source, Item>) fails Released { @close(reader.id) }
+
 // Returns the index of the reader's next item in the whole sequence, counting from 0.
-pub fn Stream.position(self, reader: Reader<Source, Item>) -> Int { @positions.at(reader.id) }
+pub fn Stream.position(self, reader: Reader<Source, Item>) -> Int fails Released {
+  @position_of(reader.id)
+}
 
 // Returns how many items have been pulled from the source.
 pub fn Stream.pulled_count(self) -> Int { @buffer.end() }
 
 // Returns how many items the stream is holding.
 pub fn Stream.buffered_count(self) -> Size { @buffer.size() }
+
+// Returns how many handles haven't been released. If this keeps growing, some are being forgotten.
+pub fn Stream.handle_count(self) -> Size { @positions.size() }
+
+fn Stream.position_of(self, id: Id<Int>) -> Int { @positions.get(id) else fail Released {} }
+
+fn Stream.open(edit self, position: Int) -> Id<Int> {
+  @buffer.hold(position)
+  @positions.add(position)
+}
+
+fn Stream.close(edit self, id: Id<Int>) {
+  position = @position_of(id)
+  _ = @positions.remove(id)
+  @buffer.release(position)
+}
 
 // Pulls items until the one that's `distance` past `position` is in the buffer. Returns false if
 // the source ends first.

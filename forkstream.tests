@@ -69,3 +69,43 @@ test "an item that is itself none isn't taken for the end" {
   expect stream.next(reader, (edit items) => items.pop()) is some(some(1))
   expect stream.next(reader, (edit items) => items.pop()) is none
 }
+
+test "a fork reads the same items at its own speed, and each is pulled once" {
+  var (stream, fast) = stream_of("a b c")
+  expect stream.next(fast, play) == "a"
+  slow = stream.fork(fast)
+  expect stream.next(fast, play) == "b" and stream.next(fast, play) == "c"
+  expect stream.buffered_count() == 2
+  expect stream.next(slow, play) == "b" and stream.buffered_count() == 1
+  expect stream.next(slow, play) == "c" and stream.buffered_count() == 0
+  expect stream.source.asks == 3
+}
+
+test "a forgotten reader holds items until it's released" {
+  var (stream, reader) = stream_of("a b c")
+  forgotten = stream.fork(reader)
+  while stream.next(reader, play) is not none {}
+  expect stream.buffered_count() == 3 and stream.handle_count() == 2
+  stream.release(forgotten)
+  expect stream.buffered_count() == 0 and stream.handle_count() == 1
+}
+
+test "releasing the last reader drops what it had peeked at" {
+  var (stream, reader) = stream_of("a b c")
+  expect stream.peek(reader, play, 1) == "b"
+  stream.release(reader)
+  expect stream.buffered_count() == 0 and stream.pulled_count() == 2
+}
+
+test "a released reader is refused, even once a new one has taken its memory" {
+  var (stream, reader) = stream_of("a")
+  released = stream.fork(reader)
+  stream.release(released)
+  successor = stream.fork(reader)
+  expect stream.next(released, play) fails Released {}
+  expect stream.peek(released, play) fails Released {}
+  expect stream.position(released) fails Released {}
+  expect stream.fork(released) fails Released {}
+  expect stream.release(released) fails Released {}
+  expect stream.source.asks == 0 and stream.next(successor, play) == "a"
+}
