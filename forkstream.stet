@@ -17,6 +17,9 @@ pub type Distance = Int where it >= 0
 // A place in a stream that moves forward as it's read.
 pub type Reader<Source, Item> { id: Id<Int> }
 
+// A place in a stream that stays where it is, for readers to come back to.
+pub type Mark<Source, Item> { id: Id<Int> }
+
 // A call was given a handle that has been released. The call changes nothing.
 pub data Released {}
 
@@ -75,9 +78,38 @@ pub fn Stream.fork(edit self, reader: Reader<Source, Item>) -> Reader<Source, It
 // Ends a reader, and drops the items that only it could reach.
 pub fn Stream.release(edit self, reader: Reader<Source, Item>) fails Released { @close(reader.id) }
 
+// Returns a mark at the reader's place. The items from there on are kept until it's released.
+pub fn Stream.mark(edit self, reader: Reader<Source, Item>) -> Mark<Source, Item> fails Released {
+  Mark { id: @open(@position(reader)) }
+}
+
+// Moves a reader to a mark, which may have come from any reader, and may be ahead of this one. The
+// mark stays live, so it can be used again.
+pub fn Stream.rewind(edit self, reader: Reader<Source, Item>, mark: Mark<Source, Item>)
+    fails Released {
+  origin = @position(reader)
+  target = @mark_position(mark)
+  @positions.at(reader.id) = target
+  @buffer.hold(target)
+  @buffer.release(origin)
+}
+
+// Returns a new reader at a mark.
+pub fn Stream.fork_at(edit self, mark: Mark<Source, Item>) -> Reader<Source, Item> fails Released {
+  Reader { id: @open(@mark_position(mark)) }
+}
+
+// Ends a mark, and drops the items that only it could reach.
+pub fn Stream.release_mark(edit self, mark: Mark<Source, Item>) fails Released { @close(mark.id) }
+
 // Returns the index of the reader's next item in the whole sequence, counting from 0.
 pub fn Stream.position(self, reader: Reader<Source, Item>) -> Int fails Released {
   @position_of(reader.id)
+}
+
+// Returns the position that a reader has after rewinding to the mark.
+pub fn Stream.mark_position(self, mark: Mark<Source, Item>) -> Int fails Released {
+  @position_of(mark.id)
 }
 
 // Returns how many items have been pulled from the source.

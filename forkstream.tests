@@ -109,3 +109,52 @@ test "a released reader is refused, even once a new one has taken its memory" {
   expect stream.release(released) fails Released {}
   expect stream.source.asks == 0 and stream.next(successor, play) == "a"
 }
+
+test "a reader can rewind to a mark any number of times, even from the end" {
+  var (stream, reader) = stream_of("a b c")
+  expect stream.next(reader, play) == "a"
+  mark = stream.mark(reader)
+  for _ in 0..3 {
+    for word in ["b", "c"] { expect stream.next(reader, play) == word }
+    expect stream.next(reader, play) is none
+    stream.rewind(reader, mark)
+  }
+
+  expect stream.mark_position(mark) == 1 and stream.source.asks == 4
+}
+
+test "rewinding to a later mark moves a reader forward, and drops what it skips" {
+  var (stream, ahead) = stream_of("a b c")
+  behind = stream.fork(ahead)
+  expect stream.next(ahead, play) == "a" and stream.next(ahead, play) == "b"
+  stream.rewind(behind, stream.mark(ahead))
+  expect stream.buffered_count() == 0 and stream.next(behind, play) == "c"
+}
+
+test "a mark outlives the reader that made it" {
+  var (stream, reader) = stream_of("a b")
+  mark = stream.mark(reader)
+  expect stream.next(reader, play) == "a"
+  stream.release(reader)
+  successor = stream.fork_at(mark)
+  expect stream.next(successor, play) == "a" and stream.buffered_count() == 1
+  stream.release_mark(mark)
+  expect stream.buffered_count() == 0
+}
+
+test "a released mark is refused, even while its items are still buffered" {
+  var (stream, reader) = stream_of("a b")
+  live = stream.mark(reader)
+  released = stream.mark(reader)
+  stream.release_mark(released)
+  expect stream.next(reader, play) == "a"
+  expect stream.rewind(reader, released) fails Released {}
+  expect stream.fork_at(released) fails Released {}
+  expect stream.mark_position(released) fails Released {}
+  expect stream.release_mark(released) fails Released {}
+  expect stream.position(reader) == 1
+
+  stream.release(reader)
+  expect stream.rewind(reader, live) fails Released {}
+  expect stream.mark(reader) fails Released {}
+}
