@@ -15,21 +15,29 @@ import ./internal/buffer { Buffer }
 pub type Distance = Int where it >= 0
 
 // A place in a stream that moves forward as it's read.
-pub type Reader<Source, Item> { id: Id<Int> }
+pub type Reader<Source, Item> { handle: Handle }
 
 // A place in a stream that stays where it is, for readers to come back to.
-pub type Mark<Source, Item> { id: Id<Int> }
+pub type Mark<Source, Item> { handle: Handle }
 
-// A call was given a handle that has been released. The call changes nothing.
-pub data Released {}
+type Handle { stream_id: Int, id: Id<Int> }
 
-Released is Shown {
-  fn text(self) -> Text { "the reader or mark has been released" }
+// Why a call refused a reader or a mark. A call that's refused changes nothing.
+pub type Refusal = released | wrong_stream
+
+Refusal is Shown {
+  fn text(self) -> Text {
+    match self {
+      :released => "the reader or mark has been released"
+      :wrong_stream => "the reader or mark belongs to another stream"
+    }
+  }
 }
 
 // Owns a source and the items that have been pulled from it. It's unique because a copy would pull
 // the same items a second time.
 pub unique type Stream<Source: Owned, Item: Owned + Copy> {
+  id: Int,
   pub readonly source: Source,
   // Whether `fetch` has returned none. Readers may still have buffered items to read.
   pub readonly is_exhausted: Bool,
@@ -39,10 +47,16 @@ pub unique type Stream<Source: Owned, Item: Owned + Copy> {
 }
 
 // Returns a stream and its first reader. Nothing is pulled yet.
-pub fn Stream.new(take source: Source) -> (Stream<Source, Item>, Reader<Source, Item>) {
+//
+// If you have several streams of one type, give each its own id, and they'll refuse each other's
+// handles. Without one they can't, since telling them apart would take a port such as Random.
+pub fn Stream.new(
+  take source: Source,
+  id: Int = 0,
+) -> (Stream<Source, Item>, Reader<Source, Item>) {
   var positions = IdMap<Int>.new()
-  id = positions.add(0)
-  (Stream { source, is_exhausted: false, buffer: Buffer.new(), positions }, Reader { id })
+  handle = Handle { stream_id: id, id: positions.add(0) }
+  (Stream { id, source, is_exhausted: false, buffer: Buffer.new(), positions }, Reader { handle })
 }
 
 // Returns the reader's next item and moves past it, or returns none at the end.
@@ -50,10 +64,10 @@ pub fn Stream.next<Source: Owned, Item: Owned + Copy, E>(
   edit self,
   reader: Reader<Source, Item>,
   fetch: fn(edit Source) -> Item? fails E,
-) -> Item? fails Released | E {
+) -> Item? fails Refusal | E {
   position = @position(reader)
   if not @fill(position, 0, fetch) { return none }
-  @positions.at(reader.id) = position + 1
+  @positions.at(reader.handle.id) = position + 1
   @buffer.pass(position)
 }
 
@@ -64,52 +78,56 @@ pub fn Stream.peek<Source: Owned, Item: Owned + Copy, E>(
   reader: Reader<Source, Item>,
   fetch: fn(edit Source) -> Item? fails E,
   distance: Distance = 0,
-) -> Item? fails Released | E {
+) -> Item? fails Refusal | E {
   position = @position(reader)
   if not @fill(position, distance, fetch) { return none }
   @buffer.get(position + distance)
 }
 
 // Returns a new reader at the same place, which then moves independently.
-pub fn Stream.fork(edit self, reader: Reader<Source, Item>) -> Reader<Source, Item> fails Released {
-  Reader { id: @open(@position(reader)) }
+pub fn Stream.fork(edit self, reader: Reader<Source, Item>) -> Reader<Source, Item> fails Refusal {
+  Reader { handle: @open(@position(reader)) }
 }
 
 // Ends a reader, and drops the items that only it could reach.
-pub fn Stream.release(edit self, reader: Reader<Source, Item>) fails Released { @close(reader.id) }
+pub fn Stream.release(edit self, reader: Reader<Source, Item>) fails Refusal {
+  @close(reader.handle)
+}
 
 // Returns a mark at the reader's place. The items from there on are kept until it's released.
-pub fn Stream.mark(edit self, reader: Reader<Source, Item>) -> Mark<Source, Item> fails Released {
-  Mark { id: @open(@position(reader)) }
+pub fn Stream.mark(edit self, reader: Reader<Source, Item>) -> Mark<Source, Item> fails Refusal {
+  Mark { handle: @open(@position(reader)) }
 }
 
 // Moves a reader to a mark, which may have come from any reader, and may be ahead of this one. The
 // mark stays live, so it can be used again.
 pub fn Stream.rewind(edit self, reader: Reader<Source, Item>, mark: Mark<Source, Item>)
-    fails Released {
+    fails Refusal {
   origin = @position(reader)
   target = @mark_position(mark)
-  @positions.at(reader.id) = target
+  @positions.at(reader.handle.id) = target
   @buffer.hold(target)
   @buffer.release(origin)
 }
 
 // Returns a new reader at a mark.
-pub fn Stream.fork_at(edit self, mark: Mark<Source, Item>) -> Reader<Source, Item> fails Released {
-  Reader { id: @open(@mark_position(mark)) }
+pub fn Stream.fork_at(edit self, mark: Mark<Source, Item>) -> Reader<Source, Item> fails Refusal {
+  Reader { handle: @open(@mark_position(mark)) }
 }
 
 // Ends a mark, and drops the items that only it could reach.
-pub fn Stream.release_mark(edit self, mark: Mark<Source, Item>) fails Released { @close(mark.id) }
+pub fn Stream.release_mark(edit self, mark: Mark<Source, Item>) fails Refusal {
+  @close(mark.handle)
+}
 
 // Returns the index of the reader's next item in the whole sequence, counting from 0.
-pub fn Stream.position(self, reader: Reader<Source, Item>) -> Int fails Released {
-  @position_of(reader.id)
+pub fn Stream.position(self, reader: Reader<Source, Item>) -> Int fails Refusal {
+  @position_of(reader.handle)
 }
 
 // Returns the position that a reader has after rewinding to the mark.
-pub fn Stream.mark_position(self, mark: Mark<Source, Item>) -> Int fails Released {
-  @position_of(mark.id)
+pub fn Stream.mark_position(self, mark: Mark<Source, Item>) -> Int fails Refusal {
+  @position_of(mark.handle)
 }
 
 // Returns how many items have been pulled from the source.
@@ -121,16 +139,19 @@ pub fn Stream.buffered_count(self) -> Size { @buffer.size() }
 // Returns how many handles haven't been released. If this keeps growing, some are being forgotten.
 pub fn Stream.handle_count(self) -> Size { @positions.size() }
 
-fn Stream.position_of(self, id: Id<Int>) -> Int { @positions.get(id) else fail Released {} }
-
-fn Stream.open(edit self, position: Int) -> Id<Int> {
-  @buffer.hold(position)
-  @positions.add(position)
+fn Stream.position_of(self, handle: Handle) -> Int {
+  if handle.stream_id != @id { fail Refusal.wrong_stream }
+  @positions.get(handle.id) else fail Refusal.released
 }
 
-fn Stream.close(edit self, id: Id<Int>) {
-  position = @position_of(id)
-  _ = @positions.remove(id)
+fn Stream.open(edit self, position: Int) -> Handle {
+  @buffer.hold(position)
+  Handle { stream_id: @id, id: @positions.add(position) }
+}
+
+fn Stream.close(edit self, handle: Handle) {
+  position = @position_of(handle)
+  _ = @positions.remove(handle.id)
   @buffer.release(position)
 }
 

@@ -102,11 +102,11 @@ test "a released reader is refused, even once a new one has taken its memory" {
   released = stream.fork(reader)
   stream.release(released)
   successor = stream.fork(reader)
-  expect stream.next(released, play) fails Released {}
-  expect stream.peek(released, play) fails Released {}
-  expect stream.position(released) fails Released {}
-  expect stream.fork(released) fails Released {}
-  expect stream.release(released) fails Released {}
+  expect stream.next(released, play) fails :released
+  expect stream.peek(released, play) fails :released
+  expect stream.position(released) fails :released
+  expect stream.fork(released) fails :released
+  expect stream.release(released) fails :released
   expect stream.source.asks == 0 and stream.next(successor, play) == "a"
 }
 
@@ -148,13 +148,22 @@ test "a released mark is refused, even while its items are still buffered" {
   released = stream.mark(reader)
   stream.release_mark(released)
   expect stream.next(reader, play) == "a"
-  expect stream.rewind(reader, released) fails Released {}
-  expect stream.fork_at(released) fails Released {}
-  expect stream.mark_position(released) fails Released {}
-  expect stream.release_mark(released) fails Released {}
+  expect stream.rewind(reader, released) fails :released
+  expect stream.fork_at(released) fails :released
+  expect stream.mark_position(released) fails :released
+  expect stream.release_mark(released) fails :released
   expect stream.position(reader) == 1
 
   stream.release(reader)
-  expect stream.rewind(reader, live) fails Released {}
-  expect stream.mark(reader) fails Released {}
+  expect stream.rewind(reader, live) fails :released
+  expect stream.mark(reader) fails :released
+}
+
+test "streams with different ids refuse each other's handles" {
+  var (stream, reader) = Stream<Tape, Text>.new(Tape { items: ["a"] }, id: 1)
+  var (other, stranger) = Stream<Tape, Text>.new(Tape { items: ["z"] }, id: 2)
+  expect stream.next(stranger, play) fails :wrong_stream
+  expect stream.release(stranger) fails :wrong_stream
+  expect stream.rewind(reader, other.mark(stranger)) fails :wrong_stream
+  expect stream.source.asks == 0 and stream.next(reader, play) == "a"
 }
