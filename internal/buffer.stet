@@ -4,12 +4,17 @@
 // position, and the buffer counts the holds at each. So it can tell that its first item is out of
 // reach by looking at one count, however many holds there are.
 
+// A buffer that has never been larger than this keeps its spare capacity, to save reallocating it.
+const small_size = 4096
+
 pub type Buffer<Item: Owned + Copy> {
   // The position of the first item.
   pub readonly start: Int,
   items: Deque<Item>,
   // A count for each item, and then one for the position of the item that will be pushed next.
   holds: Deque<Int>,
+  // The most items that there have been since spare capacity was last freed.
+  peak_size: Size = 0,
 }
 
 // Returns an empty buffer with one hold, on position 0.
@@ -25,6 +30,7 @@ pub fn Buffer.get(self, position: Int) -> read Item? { @items.get(position - @st
 pub fn Buffer.push(edit self, take item: Item) {
   @items.push_back(item)
   @holds.push_back(0)
+  @peak_size = max(@peak_size, @items.size)
 }
 
 pub fn Buffer.hold(edit self, position: Int) { @holds[position - @start] += 1 }
@@ -48,5 +54,14 @@ fn Buffer.pop_first(edit self) -> Item {
   item = @items.pop_front() else panic("the callers know that there's an item")
   @holds.pop_front()
   @start += 1
+  if @peak_size > small_size and @items.size < @peak_size / 4 { @shrink() }
   item
+}
+
+// A Deque never shrinks by itself, so one backlog would otherwise cost its memory for good. Each
+// item that this moves has been paid for by three that were dropped.
+fn Buffer.shrink(edit self) {
+  @items.shrink_to_fit()
+  @holds.shrink_to_fit()
+  @peak_size = @items.size
 }

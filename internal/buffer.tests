@@ -23,3 +23,14 @@ test "releasing the earliest hold drops the items before the next one" {
   buffer.release(3)
   expect buffer.start == 4 and buffer.size() == 0
 }
+
+test "a backlog's capacity is freed as it drains, and its items stay in order" {
+  var buffer = Buffer<Int>.new()
+  for _ in 0..2 {
+    first = buffer.start
+    end = first + 5 * small_size
+    for position in first..end { buffer.push(position) }
+    for position in first..end { expect buffer.pass(position) == position }
+    expect buffer.size() == 0 and buffer.peak_size <= small_size
+  }
+}
