@@ -139,6 +139,12 @@ pub fn Stream.buffered_count(self) -> Size { @buffer.size() }
 // Returns how many handles haven't been released. If this keeps growing, some are being forgotten.
 pub fn Stream.handle_count(self) -> Size { @positions.size() }
 
+// Ends the stream. Returns its source, and the items that were pulled and are still buffered.
+pub fn Stream.into_parts(take self) -> (Source, List<Item>) {
+  Stream { source, buffer, .. } = take self
+  (source, buffer.into_list())
+}
+
 fn Stream.position_of(self, handle: Handle) -> Int {
   if handle.stream_id != @id { fail Refusal.wrong_stream }
   @positions.get(handle.id) else fail Refusal.released

@@ -167,3 +167,10 @@ test "streams with different ids refuse each other's handles" {
   expect stream.rewind(reader, other.mark(stranger)) fails :wrong_stream
   expect stream.source.asks == 0 and stream.next(reader, play) == "a"
 }
+
+test "the source can be taken back, with the items that were only peeked at" {
+  var (stream, reader) = stream_of("a b c d")
+  expect stream.next(reader, play) == "a" and stream.peek(reader, play, 1) == "c"
+  var (tape, unread) = stream.into_parts()
+  expect unread == ["b", "c"] and play(edit tape) == "d"
+}

@@ -27,6 +27,8 @@ pub fn Buffer.end(self) -> Int { @start + @items.size }
 
 pub fn Buffer.get(self, position: Int) -> read Item? { @items.get(position - @start) }
 
+pub fn Buffer.into_list(take self) -> List<Item> { @items.into_list() }
+
 pub fn Buffer.push(edit self, take item: Item) {
   @items.push_back(item)
   @holds.push_back(0)
