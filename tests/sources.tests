@@ -1,0 +1,91 @@
+// Tries the kinds of source and item that users will bring.
+import forkstream { Reader, Stream }
+
+port Sensor {
+  sample() within 1s -> reading(Int) | ended
+}
+
+data NoAnswer {}
+
+fn sample(edit _source: ()) -> Int? {
+  match Sensor.sample() {
+    :reading(value) => value
+    :ended => none
+    else => fail NoAnswer {}
+  }
+}
+
+type FakeSensor { count: Int = 0 }
+
+FakeSensor is Sensor {
+  fn sample(edit self) -> Sensor.sample {
+    @count += 1
+    :reading(@count)
+  }
+}
+
+test "a fetch can wait on a port, and time out" with Sensor = FakeSensor {} {
+  var (stream, reader) = Stream<(), Int>.new(())
+  other = stream.fork(reader)
+  expect stream.next(reader, sample) == 1
+
+  Sensor.sample.answer_next(:timed_out)
+  expect stream.next(reader, sample) fails NoAnswer {}
+  expect stream.next(other, sample) == 1 and stream.next(other, sample) == 2
+  expect stream.next(reader, sample) == 2 and Sensor.sample.calls.size == 3
+}
+
+unique type Printer { count: Int = 0 }
+unique type Ticket { number: Int }
+
+fn print_ticket(edit printer: Printer) -> Frozen<Ticket>? {
+  printer.count += 1
+  Frozen.of(Ticket { number: printer.count })
+}
+
+test "a source needn't be copyable, and nor does an item that's in a Frozen" {
+  var (stream, reader) = Stream<Printer, Frozen<Ticket>>.new(Printer {})
+  other = stream.fork(reader)
+  expect stream.next(reader, print_ticket)?.number == 1
+  expect stream.next(other, print_ticket)?.number == 1
+}
+
+type Letters { stream: Stream<Deque<Char>, Char>, reader: Reader<Deque<Char>, Char> }
+
+fn next_letter(edit letters: Deque<Char>) -> Char? { letters.pop_front() }
+
+// Reads a run of equal letters.
+fn next_run(edit letters: Letters) -> Text? {
+  first = try letters.stream.next(letters.reader, next_letter)
+  var run = "{first}"
+  while letters.stream.peek(letters.reader, next_letter) == first {
+    _ = letters.stream.next(letters.reader, next_letter)
+    run.push_char(first)
+  }
+
+  run
+}
+
+test "one stream can be the source of another, as a lexer's is for a parser" {
+  (stream, reader) = Stream<Deque<Char>, Char>.new(Deque.of("aabccc".char_list()))
+  var (runs, run_reader) = Stream<Letters, Text>.new(Letters { stream, reader })
+  expect runs.peek(run_reader, next_run, 2) == "ccc"
+  for run in ["aa", "b", "ccc"] { expect runs.next(run_reader, next_run) == run }
+  expect runs.next(run_reader, next_run) is none
+}
+
+fn count_up(edit count: Int) -> Int? {
+  count += 1
+  count
+}
+
+test "an endless source needs only as much room as the gap between its readers" {
+  gap = 100
+  var (stream, ahead) = Stream<Int, Int>.new(0)
+  behind = stream.fork(ahead)
+  for _ in 0..gap { _ = stream.next(ahead, count_up) }
+  for number in 1..=100_000 {
+    expect stream.next(ahead, count_up) == number + gap and stream.next(behind, count_up) == number
+    expect stream.buffered_count() == gap
+  }
+}
