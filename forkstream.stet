@@ -45,6 +45,10 @@ pub unique type Stream<Source: Owned, Item: Owned + Copy> {
   // The position of each live handle, which has a hold on it in the buffer.
   positions: IdMap<Int>,
 }
+  claim every at: Int {
+    @buffer.holds_at(at) == @positions.values.count(each => each == at)
+  }
+  claim @buffer.is_trimmed()
 
 // Returns a stream and its first reader. Nothing is pulled yet.
 //
@@ -146,11 +150,17 @@ pub fn Stream.into_parts(take self) -> (Source, List<Item>) {
 }
 
 fn Stream.position_of(self, handle: Handle) -> Int {
+  claim if succeeds {
+    @positions.get(handle.id) == result and @buffer.holds_at(result) > 0
+  }
+
   if handle.stream_id != @id { fail Refusal.wrong_stream }
   @positions.get(handle.id) else fail Refusal.released
 }
 
 fn Stream.open(edit self, position: Int) -> Handle {
+  proved require @buffer.holds_at(position) > 0
+
   @buffer.hold(position)
   Handle { stream_id: @id, id: @positions.add(position) }
 }

@@ -16,9 +16,16 @@ pub type Buffer<Item: Owned + Copy> {
   // The most items that there have been since spare capacity was last freed.
   peak_size: Size = 0,
 }
+  claim @start >= 0 and @holds.size == @items.size + 1
+  claim every count in @holds.items() { count >= 0 }
 
 // Returns an empty buffer with one hold, on position 0.
-pub fn Buffer.new() -> Buffer<Item> { Buffer { start: 0, items: Deque(), holds: Deque.of([1]) } }
+pub fn Buffer.new() -> Buffer<Item> {
+  claim result.start == 0 and result.size() == 0
+  claim every at: Int { result.holds_at(at) == Int(at == 0) }
+
+  Buffer { start: 0, items: Deque(), holds: Deque.of([1]) }
+}
 
 pub fn Buffer.size(self) -> Size { @items.size }
 
@@ -30,22 +37,60 @@ pub fn Buffer.get(self, position: Int) -> read Item? { @items.get(position - @st
 pub fn Buffer.into_list(take self) -> List<Item> { @items.into_list() }
 
 pub fn Buffer.push(edit self, take item: Item) {
+  claim @start == old @start and @size() == old @size() + 1
+  claim identical(@item_at(old @limit()), some(old item))
+  claim every at: Int {
+    at == old @limit() or identical(@item_at(at), (old self).item_at(at))
+  }
+
+  claim every at: Int { @holds_at(at) == (old self).holds_at(at) }
+
   @items.push_back(item)
   @holds.push_back(0)
   @peak_size = max(@peak_size, @items.size)
 }
 
-pub fn Buffer.hold(edit self, position: Int) { @holds[position - @start] += 1 }
+pub fn Buffer.hold(edit self, position: Int) {
+  proved require @start <= position <= @limit()
+  claim @start == old @start and @keeps_items_of(old self)
+  claim every at: Int {
+    @holds_at(at) == (old self).holds_at(at) + Int(at == position)
+  }
+
+  @holds[position - @start] += 1
+}
 
 // Removes a hold, and drops the items that only it could reach.
 pub fn Buffer.release(edit self, position: Int) {
+  proved require @holds_at(position) > 0
+  claim @keeps_items_of(old self) and @is_trimmed()
+  claim every at: Int {
+    @holds_at(at) == (old self).holds_at(at) - Int(at == position)
+  }
+
   @holds[position - @start] -= 1
-  while @holds[0] == 0 and @items.size > 0 { _ = @pop_first() }
+  while @holds[0] == 0 and @items.size > 0 {
+    invariant @keeps_items_of(old self)
+    invariant every at: Int {
+      @holds_at(at) == (old self).holds_at(at) - Int(at == position)
+    }
+
+    decreases @items.size
+
+    _ = @pop_first()
+  }
 }
 
 // Moves a hold past the item at its position, and returns that item. The last hold to pass an item
 // gets the item itself, so a lone reader never copies one.
 pub fn Buffer.pass(edit self, position: Int) -> Item {
+  proved require @is_trimmed() and @holds_at(position) > 0 and position < @limit()
+  claim identical(some(result), (old self).item_at(position))
+  claim @keeps_items_of(old self) and @is_trimmed()
+  claim every at: Int {
+    @holds_at(at) == (old self).holds_at(at) - Int(at == position) + Int(at == position + 1)
+  }
+
   index = position - @start
   @holds[index] -= 1
   @holds[index + 1] += 1
@@ -53,6 +98,11 @@ pub fn Buffer.pass(edit self, position: Int) -> Item {
 }
 
 fn Buffer.pop_first(edit self) -> Item {
+  proved require @items.size > 0 and @holds[0] == 0
+  claim identical(some(result), (old self).item_at(old @start))
+  claim @start == old @start + 1 and @keeps_items_of(old self)
+  claim every at: Int { @holds_at(at) == (old self).holds_at(at) }
+
   item = @items.pop_front() else panic("the callers know that there's an item")
   @holds.pop_front()
   @start += 1
@@ -66,4 +116,25 @@ fn Buffer.shrink(edit self) {
   @items.shrink_to_fit()
   @holds.shrink_to_fit()
   @peak_size = @items.size
+}
+
+// The same as `end`, but exact.
+pub spec fn Buffer.limit(self) -> Int { @start + @items.size }
+
+pub spec fn Buffer.item_at(self, position: Int) -> Item? {
+  if @start <= position < @limit() { some(@items.items()[position - @start]) } else { none }
+}
+
+pub spec fn Buffer.holds_at(self, position: Int) -> Int {
+  if 0 <= position - @start < @holds.size { @holds.items()[position - @start] } else { 0 }
+}
+
+// Whether every item is within reach of a hold.
+pub spec fn Buffer.is_trimmed(self) -> Bool { @items.size == 0 or @holds_at(@start) > 0 }
+
+// Whether this has the same items as `before`, apart from any that were dropped from the front.
+pub spec fn Buffer.keeps_items_of(self, before: Buffer<Item>) -> Bool {
+  @start >= before.start
+    and @limit() == before.limit()
+    and every at in @start..@limit() { identical(@item_at(at), before.item_at(at)) }
 }
