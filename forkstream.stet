@@ -49,6 +49,9 @@ pub unique type Stream<Source: Owned, Item: Owned + Copy> {
     @buffer.holds_at(at) == @positions.values.count(each => each == at)
   }
   claim @buffer.is_trimmed()
+  // The buffer has all that a live handle can reach, and nothing else.
+  claim every position in @positions.values { @buffer.start <= position <= @buffer.limit() }
+  claim @buffer.size() == 0 or @positions.values.has(@buffer.start)
 
 // Returns a stream and its first reader. Nothing is pulled yet.
 //
@@ -58,6 +61,9 @@ pub fn Stream.new(
   take source: Source,
   id: Int = 0,
 ) -> (Stream<Source, Item>, Reader<Source, Item>) {
+  claim result.0.place(result.1.handle) == 0 and result.0.handle_count() == 1
+  claim result.0.buffer.limit() == 0 and not result.0.is_exhausted
+
   var positions = IdMap<Int>.new()
   handle = Handle { stream_id: id, id: positions.add(0) }
   (Stream { id, source, is_exhausted: false, buffer: Buffer.new(), positions }, Reader { handle })
@@ -69,6 +75,15 @@ pub fn Stream.next<Source: Owned, Item: Owned + Copy, E>(
   reader: Reader<Source, Item>,
   fetch: fn(edit Source) -> Item? fails E,
 ) -> Item? fails Refusal | E {
+  spec before = (old self).place(reader.handle)
+
+  claim if before is none { fails Refusal and identical(self, old self) }
+  claim if before is some(at) {
+    @place(reader.handle) == at + Int(succeeds and result is not none)
+  }
+
+  claim @others_are_as_in(old self, reader.handle)
+
   position = @position(reader)
   if not @fill(position, 0, fetch) { return none }
   @positions.at(reader.handle.id) = position + 1
@@ -83,6 +98,9 @@ pub fn Stream.peek<Source: Owned, Item: Owned + Copy, E>(
   fetch: fn(edit Source) -> Item? fails E,
   distance: Distance = 0,
 ) -> Item? fails Refusal | E {
+  claim if (old self).place(reader.handle) is none { fails Refusal and identical(self, old self) }
+  claim identical(@positions, old @positions) and @id == old @id
+
   position = @position(reader)
   if not @fill(position, distance, fetch) { return none }
   @buffer.get(position + distance)
@@ -90,16 +108,33 @@ pub fn Stream.peek<Source: Owned, Item: Owned + Copy, E>(
 
 // Returns a new reader at the same place, which then moves independently.
 pub fn Stream.fork(edit self, reader: Reader<Source, Item>) -> Reader<Source, Item> fails Refusal {
+  claim fails == ((old self).place(reader.handle) is none)
+  claim if fails {
+    identical(self, old self)
+  } else {
+    @opened(old self, result.handle, reader.handle)
+  }
+
   Reader { handle: @open(@position(reader)) }
 }
 
 // Ends a reader, and drops the items that only it could reach.
 pub fn Stream.release(edit self, reader: Reader<Source, Item>) fails Refusal {
+  claim fails == ((old self).place(reader.handle) is none)
+  claim if fails { identical(self, old self) } else { @closed(old self, reader.handle) }
+
   @close(reader.handle)
 }
 
 // Returns a mark at the reader's place. The items from there on are kept until it's released.
 pub fn Stream.mark(edit self, reader: Reader<Source, Item>) -> Mark<Source, Item> fails Refusal {
+  claim fails == ((old self).place(reader.handle) is none)
+  claim if fails {
+    identical(self, old self)
+  } else {
+    @opened(old self, result.handle, reader.handle)
+  }
+
   Mark { handle: @open(@position(reader)) }
 }
 
@@ -107,6 +142,11 @@ pub fn Stream.mark(edit self, reader: Reader<Source, Item>) -> Mark<Source, Item
 // mark stays live, so it can be used again.
 pub fn Stream.rewind(edit self, reader: Reader<Source, Item>, mark: Mark<Source, Item>)
     fails Refusal {
+  claim fails == ((old self).place(reader.handle) is none or (old self).place(mark.handle) is none)
+  claim if fails { identical(self, old self) }
+  claim if succeeds { @place(reader.handle) == (old self).place(mark.handle) }
+  claim @others_are_as_in(old self, reader.handle)
+
   origin = @position(reader)
   target = @mark_position(mark)
   @positions.at(reader.handle.id) = target
@@ -116,21 +156,35 @@ pub fn Stream.rewind(edit self, reader: Reader<Source, Item>, mark: Mark<Source,
 
 // Returns a new reader at a mark.
 pub fn Stream.fork_at(edit self, mark: Mark<Source, Item>) -> Reader<Source, Item> fails Refusal {
+  claim fails == ((old self).place(mark.handle) is none)
+  claim if fails {
+    identical(self, old self)
+  } else {
+    @opened(old self, result.handle, mark.handle)
+  }
+
   Reader { handle: @open(@mark_position(mark)) }
 }
 
 // Ends a mark, and drops the items that only it could reach.
 pub fn Stream.release_mark(edit self, mark: Mark<Source, Item>) fails Refusal {
+  claim fails == ((old self).place(mark.handle) is none)
+  claim if fails { identical(self, old self) } else { @closed(old self, mark.handle) }
+
   @close(mark.handle)
 }
 
 // Returns the index of the reader's next item in the whole sequence, counting from 0.
 pub fn Stream.position(self, reader: Reader<Source, Item>) -> Int fails Refusal {
+  claim if succeeds { @place(reader.handle) == result } else { @place(reader.handle) is none }
+
   @position_of(reader.handle)
 }
 
 // Returns the position that a reader has after rewinding to the mark.
 pub fn Stream.mark_position(self, mark: Mark<Source, Item>) -> Int fails Refusal {
+  claim if succeeds { @place(mark.handle) == result } else { @place(mark.handle) is none }
+
   @position_of(mark.handle)
 }
 
@@ -189,4 +243,27 @@ fn Stream.fill<Source: Owned, Item: Owned + Copy, E>(
   }
 
   true
+}
+
+// The claims above are written in these terms.
+
+// A handle's position, or none if the stream should refuse it.
+spec fn Stream.place(self, handle: Handle) -> Int? {
+  if handle.stream_id == @id { @positions.get(handle.id) } else { none }
+}
+
+// Whether no handle but this one has been moved, made or released since `before`.
+spec fn Stream.others_are_as_in(self, before: Stream<Source, Item>, handle: Handle) -> Bool {
+  every other: Handle { other == handle or @place(other) == before.place(other) }
+}
+
+// Whether `handle` is new since `before`, and is where `origin` is.
+spec fn Stream.opened(self, before: Stream<Source, Item>, handle: Handle, origin: Handle) -> Bool {
+  before.place(handle) is none
+    and @place(handle) == before.place(origin)
+    and @others_are_as_in(before, handle)
+}
+
+spec fn Stream.closed(self, before: Stream<Source, Item>, handle: Handle) -> Bool {
+  @place(handle) is none and @others_are_as_in(before, handle)
 }
