@@ -222,17 +222,33 @@ fn Stream.open(edit self, position: Int) -> Handle {
 fn Stream.close(edit self, handle: Handle) {
   position = @position_of(handle)
   _ = @positions.remove(handle.id)
+  prove every at: Int {
+    @positions.values.count(each => each == at)
+      == (old @positions).values.count(each => each == at) - Int(at == position)
+  }
+
   @buffer.release(position)
 }
 
 // Pulls items until the one that's `distance` past `position` is in the buffer. Returns false if
 // the source ends first.
-fn Stream.fill<Source: Owned, Item: Owned + Copy, E>(
+internal fn Stream.fill<Source: Owned, Item: Owned + Copy, E>(
   edit self,
   position: Int,
   distance: Distance,
   fetch: fn(edit Source) -> Item? fails E,
 ) -> Bool fails E {
+  spec wanted = position + distance
+
+  proved require @buffer.holds_at(position) > 0
+  claim if succeeds and result { wanted < @pulled() } else { @pulled() <= wanted }
+  claim if succeeds and not result { @is_exhausted }
+
+  // The source is left alone unless it's needed, and is then read no further than it has to be.
+  claim if old @is_exhausted or wanted < old @pulled() { identical(self, old self) }
+  claim old @pulled() <= @pulled() <= max(old @pulled(), wanted + 1)
+  claim if @is_exhausted and not old @is_exhausted { @pulled() <= wanted }
+
   // This subtracts, since position + distance could overflow.
   while @buffer.end() - position <= distance {
     if @is_exhausted { return false }
@@ -266,4 +282,16 @@ spec fn Stream.opened(self, before: Stream<Source, Item>, handle: Handle, origin
 
 spec fn Stream.closed(self, before: Stream<Source, Item>, handle: Handle) -> Bool {
   @place(handle) is none and @others_are_as_in(before, handle)
+}
+
+// These let proved.stet say where a reader is, and what's in the buffer.
+internal spec fn Stream.reader_place(self, reader: Reader<Source, Item>) -> Int? {
+  @place(reader.handle)
+}
+
+internal spec fn Stream.pulled(self) -> Int { @buffer.limit() }
+
+internal spec fn Stream.holds_only_items_of(self, sequence: [Item]) -> Bool {
+  @pulled() <= sequence.size
+    and every at in @buffer.start..@pulled() { identical(@buffer.item_at(at), some(sequence[at])) }
 }

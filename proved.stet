@@ -1,0 +1,118 @@
+// This file is only here for its proofs, and the package's users can't import it.
+//
+// A stream can't know what its source will give, so the rules about the source are stated here, for
+// a source that plays any list, counts what it's asked, and may fail at any item.
+import ./forkstream { Distance, Mark, Reader, Refusal, Stream }
+
+// `at` counts the items that have been pulled, and `end_count` the times that it has said it's
+// exhausted.
+pub data Tape { items: List<Text>, at: Size = 0, end_count: Int = 0 }
+pub data Jammed {}
+
+fn play(edit tape: Tape, jams_at: Int?) -> Text? {
+  if jams_at == tape.at { fail Jammed {} }
+  if tape.at >= tape.items.size {
+    tape.end_count += 1
+    return none
+  }
+
+  tape.at += 1
+  tape.items[tape.at - 1]
+}
+
+// A stream after any calls in any order, since there's a method for each call that changes one.
+pub type Run { stream: Stream<Tape, Text> }
+  claim is_in_step(@stream)
+
+// Each item that was pulled was pulled once and is in its place, and the end was only asked for
+// once.
+spec fn is_in_step(stream: Stream<Tape, Text>) -> Bool {
+  tape = stream.source
+  stream.pulled() == tape.at
+    and stream.holds_only_items_of(tape.items)
+    and tape.end_count == Int(stream.is_exhausted)
+    and (not stream.is_exhausted or tape.at == tape.items.size)
+}
+
+// Whether the tape has been asked for all that it takes to find the item at `index`, and no more.
+spec fn is_played_to(tape: Tape, before: Tape, index: Int) -> Bool {
+  tape.at == max(before.at, min(index + 1, tape.items.size))
+    and tape.end_count == max(before.end_count, Int(index >= tape.items.size))
+}
+
+spec fn is_item(answer: Text?, items: [Text], index: Int) -> Bool {
+  if 0 <= index < items.size { answer == items[index] } else { answer is none }
+}
+
+pub fn Run.new(take items: List<Text>) -> (Run, Reader<Tape, Text>) {
+  claim result.0.stream.source == Tape { items: old items }
+  claim result.0.stream.reader_place(result.1) == 0
+
+  (stream, reader) = Stream<Tape, Text>.new(Tape { items })
+  (Run { stream }, reader)
+}
+
+pub fn Run.next(edit self, reader: Reader<Tape, Text>, jams_at: Int?) -> Text? {
+  spec before = old @stream.source
+  spec place = (old @stream).reader_place(reader)
+
+  claim @stream.source.items == before.items
+  claim (fails Refusal(_)) == (place is none)
+  claim if fails Jammed(_) { jams_at == place and @stream.source == before }
+  claim if succeeds and place is some(index) {
+    is_item(result, before.items, index) and is_played_to(@stream.source, before, index)
+  }
+
+  // The stream's own claims can't say what `fetch` did, so the proof has to read its code.
+  proof {
+    unfold Stream.next
+    unfold Stream.fill
+  }
+
+  @stream.next(reader, (edit tape) => play(edit tape, jams_at))
+}
+
+pub fn Run.peek(edit self, reader: Reader<Tape, Text>, distance: Distance, jams_at: Int?) -> Text? {
+  spec before = old @stream.source
+  spec place = (old @stream).reader_place(reader)
+
+  claim @stream.source.items == before.items
+  claim (fails Refusal(_)) == (place is none)
+  claim if fails Jammed(_) and place is some(position) {
+    jams_at == @stream.source.at and before.at <= @stream.source.at <= position + distance
+  }
+
+  claim if succeeds and place is some(position) {
+    is_item(result, before.items, position + distance)
+      and is_played_to(@stream.source, before, position + distance)
+  }
+
+  proof {
+    unfold Stream.peek
+    unfold Stream.fill
+  }
+
+  @stream.peek(reader, (edit tape) => play(edit tape, jams_at), distance)
+}
+
+pub type Change =
+  | fork(Reader<Tape, Text>)
+  | release(Reader<Tape, Text>)
+  | mark(Reader<Tape, Text>)
+  | rewind(Reader<Tape, Text>, Mark<Tape, Text>)
+  | fork_at(Mark<Tape, Text>)
+  | release_mark(Mark<Tape, Text>)
+
+// None of the other calls touches the source.
+pub fn Run.change(edit self, change: Change) {
+  claim @stream.source == old @stream.source
+
+  match change {
+    :fork(reader) => _ = @stream.fork(reader)
+    :release(reader) => @stream.release(reader)
+    :mark(reader) => _ = @stream.mark(reader)
+    :rewind(reader, mark) => @stream.rewind(reader, mark)
+    :fork_at(mark) => _ = @stream.fork_at(mark)
+    :release_mark(mark) => @stream.release_mark(mark)
+  }
+}
