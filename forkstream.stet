@@ -45,13 +45,8 @@ pub unique type Stream<Source: Owned, Item: Owned + Copy> {
   // The position of each live handle, which has a hold on it in the buffer.
   positions: IdMap<Int>,
 }
-  claim every at: Int {
-    @buffer.holds_at(at) == @positions.values.count(each => each == at)
-  }
+  claim every at: Int { @buffer.holds_at(at) == count_at(@positions, at) }
   claim @buffer.is_trimmed()
-  // The buffer has all that a live handle can reach, and nothing else.
-  claim every position in @positions.values { @buffer.start <= position <= @buffer.limit() }
-  claim @buffer.size() == 0 or @positions.values.has(@buffer.start)
 
 // Returns a stream and its first reader. Nothing is pulled yet.
 //
@@ -192,7 +187,14 @@ pub fn Stream.mark_position(self, mark: Mark<Source, Item>) -> Int fails Refusal
 pub fn Stream.pulled_count(self) -> Int { @buffer.end() }
 
 // Returns how many items the stream is holding.
-pub fn Stream.buffered_count(self) -> Size { @buffer.size() }
+pub fn Stream.buffered_count(self) -> Size {
+  // They're all the pulled items that a live handle can reach, and no others.
+  claim every position in @positions.values { @pulled() - result <= position <= @pulled() }
+  claim result == 0 or @positions.values.has(@pulled() - result)
+
+  prove every position in @positions.values { @buffer.holds_at(position) > 0 }
+  @buffer.size()
+}
 
 // Returns how many handles haven't been released. If this keeps growing, some are being forgotten.
 pub fn Stream.handle_count(self) -> Size { @positions.size() }
@@ -220,14 +222,26 @@ fn Stream.open(edit self, position: Int) -> Handle {
 }
 
 fn Stream.close(edit self, handle: Handle) {
-  position = @position_of(handle)
-  _ = @positions.remove(handle.id)
-  prove every at: Int {
-    @positions.values.count(each => each == at)
-      == (old @positions).values.count(each => each == at) - Int(at == position)
+  claim fails == ((old self).place(handle) is none)
+  claim if fails { identical(self, old self) } else { @closed(old self, handle) }
+
+  _ = @position_of(handle)
+  position = remove_position(edit @positions, handle.id)
+  @buffer.release(position)
+}
+
+// This is apart from Stream so that it's proved once, and not again for each user's types.
+fn remove_position(edit positions: IdMap<Int>, id: Id<Int>) -> Int {
+  spec before = old positions
+
+  proved require before.has(id)
+  claim before.get(id) == result and not positions.has(id)
+  claim every other: Id<Int> { other == id or positions.get(other) == before.get(other) }
+  claim every at: Int {
+    count_at(positions, at) == count_at(before, at) - Int(at == result)
   }
 
-  @buffer.release(position)
+  positions.remove(id) else panic("the caller has checked the handle")
 }
 
 // Pulls items until the one that's `distance` past `position` is in the buffer. Returns false if
@@ -251,6 +265,8 @@ internal fn Stream.fill<Source: Owned, Item: Owned + Copy, E>(
 
   // This subtracts, since position + distance could overflow.
   while @buffer.end() - position <= distance {
+    decreases (Int(not @is_exhausted), wanted - @pulled())
+
     if @is_exhausted { return false }
     match take fetch(edit @source) {
       some(item) => @buffer.push(item)
@@ -262,6 +278,10 @@ internal fn Stream.fill<Source: Owned, Item: Owned + Copy, E>(
 }
 
 // The claims above are written in these terms.
+
+spec fn count_at(positions: IdMap<Int>, at: Int) -> Int {
+  positions.values.count(each => each == at)
+}
 
 // A handle's position, or none if the stream should refuse it.
 spec fn Stream.place(self, handle: Handle) -> Int? {

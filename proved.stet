@@ -116,3 +116,6 @@ pub fn Run.change(edit self, change: Change) {
     :release_mark(mark) => @stream.release_mark(mark)
   }
 }
+
+// This call has the claims about what's buffered checked for a stream of Texts.
+pub fn Run.buffered_count(self) -> Size { @stream.buffered_count() }
