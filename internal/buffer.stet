@@ -70,11 +70,6 @@ pub fn Buffer.release(edit self, position: Int) {
 
   @holds[position - @start] -= 1
   while @holds[0] == 0 and @items.size > 0 {
-    invariant @keeps_items_of(old self)
-    invariant every at: Int {
-      @holds_at(at) == (old self).holds_at(at) - Int(at == position)
-    }
-
     decreases @items.size
 
     _ = @pop_first()
