@@ -189,10 +189,12 @@ pub fn Stream.pulled_count(self) -> Int { @buffer.end() }
 // Returns how many items the stream is holding.
 pub fn Stream.buffered_count(self) -> Size {
   // They're all the pulled items that a live handle can reach, and no others.
-  claim every position in @positions.values { @pulled() - result <= position <= @pulled() }
+  claim every position in @positions.values { @pulled() - result <= position <= @pulled() } by {
+    prove @buffer.holds_at(position) > 0
+  }
+
   claim result == 0 or @positions.values.has(@pulled() - result)
 
-  prove every position in @positions.values { @buffer.holds_at(position) > 0 }
   @buffer.size()
 }
 
