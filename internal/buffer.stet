@@ -19,6 +19,9 @@ pub type Buffer<Item: Owned + Copy> {
   claim @start >= 0 and @holds.size == @items.size + 1
   claim every count in @holds.items() { count >= 0 }
 
+  // A large buffer is shrunk by the time that it's down to a quarter of its peak.
+  claim @items.size <= @peak_size <= max(small_size, 4 * @items.size + 3)
+
 // Returns an empty buffer with one hold, on position 0.
 pub fn Buffer.new() -> Buffer<Item> {
   claim result.start == 0 and result.size() == 0
@@ -101,16 +104,19 @@ fn Buffer.pop_first(edit self) -> Item {
   item = @items.pop_front() else panic("the callers know that there's an item")
   @holds.pop_front()
   @start += 1
-  if @peak_size > small_size and @items.size < @peak_size / 4 { @shrink() }
+  if @peak_size > small_size and @items.size < @peak_size / 4 {
+    shrink(edit @items, edit @holds)
+    @peak_size = @items.size
+  }
+
   item
 }
 
 // A Deque never shrinks by itself, so one backlog would otherwise cost its memory for good. Each
 // item that this moves has been paid for by three that were dropped.
-fn Buffer.shrink(edit self) {
-  @items.shrink_to_fit()
-  @holds.shrink_to_fit()
-  @peak_size = @items.size
+fn shrink<Item: Owned>(edit items: Deque<Item>, edit holds: Deque<Int>) {
+  items.shrink_to_fit()
+  holds.shrink_to_fit()
 }
 
 // The same as `end`, but exact.

@@ -1,0 +1,77 @@
+// Measures the memory that a stream keeps and asks for, which no claim can see.
+import forkstream { Reader, Stream }
+import sim
+import tasks
+
+type Numbers = Stream<Int, Int>
+
+fn count_up(edit count: Int) -> Int? {
+  count += 1
+  count
+}
+
+// The ways for a reader that has fallen behind to stop holding a backlog.
+type Drain = read_on | rewind | release
+
+// Returns a stream that has buffered `size` items, and now holds only the last `left` of them.
+fn drained(size: Int, left: Int, drain: Drain) -> Numbers {
+  var (stream, ahead) = Numbers.new(0)
+  behind = stream.fork(ahead)
+  for _ in 0..size - left { _ = stream.next(ahead, count_up) }
+  mark = stream.mark(ahead)
+  for _ in 0..left { _ = stream.next(ahead, count_up) }
+  expect stream.buffered_count() == size
+
+  match drain {
+    :read_on => for _ in 0..size - left { _ = stream.next(behind, count_up) }
+    :rewind => stream.rewind(behind, mark)
+    :release => stream.release(behind)
+  }
+
+  expect stream.buffered_count() == left
+  stream
+}
+
+// A backlog takes 2 MB, half for its items and half for their counts. So these streams would need
+// over 12 MB if they kept either half, and need about 4 MB if they keep neither.
+test "a drained backlog gives its memory back" {
+  drain = each(Drain.all)
+  left = each(0, 100)
+  count = tasks.isolated(limits: tasks.Limits { memory: 6 << 20 }, () => {
+    List.filled_by(12, _ => drained(60_000, left, drain)).size
+  })
+
+  expect count == 12
+}
+
+// Shrinking too often would make a read take time in proportion to the backlog.
+test "a backlog's items are moved only a few times each, as it grows and drains" {
+  size = each(10_000, 100_000)
+  expect sim.bytes_allocated(() => { _ = drained(size, 0, :read_on) }) < 200 * size
+}
+
+// Reads `size` items twice, with a new mark and a new reader.
+fn read_twice(edit stream: Numbers, reader: Reader<Int, Int>, size: Int) {
+  mark = stream.mark(reader)
+  for _ in 0..size { _ = stream.next(reader, count_up) }
+  other = stream.fork_at(mark)
+  stream.release_mark(mark)
+  for _ in 0..size { _ = stream.next(other, count_up) }
+  stream.release(other)
+}
+
+test "steady backtracking reuses the memory of its items and its released handles" {
+  var (stream, reader) = Numbers.new(0)
+  read_twice(edit stream, reader, 100)
+  expect sim.bytes_allocated(() => for _ in 0..1000 { read_twice(edit stream, reader, 100) }) == 0
+}
+
+fn next_page(edit pages: List<Text>) -> Text? { pages.pop() }
+
+test "only a read that leaves its item for another handle copies it" {
+  page_size = 100_000
+  var (stream, first) = Stream<List<Text>, Text>.new(["x".repeat(page_size)])
+  last = stream.fork(first)
+  expect sim.bytes_allocated(() => { _ = stream.next(first, next_page) }) >= page_size
+  expect sim.bytes_allocated(() => { _ = stream.next(last, next_page) }) == 0
+}
