@@ -22,3 +22,4 @@
 - Once the last handle is released, nothing more can be read, and the items that were peeked at are
   dropped. To keep them, call `into_parts` instead.
 - A reader that reads past the end stays at the end.
+- If `rewind` could refuse both of its handles, it gives the reader's reason.

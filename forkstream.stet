@@ -73,6 +73,7 @@ pub fn Stream.next<Source: Owned, Item: Owned + Copy, E>(
   spec before = (old self).place(reader.handle)
 
   claim if before is none { fails Refusal and identical(self, old self) }
+  claim if fails Refusal(reason) { reason == (old self).refusal(reader.handle) }
   claim if before is some(at) {
     @place(reader.handle) == at + Int(succeeds and result is not none)
   }
@@ -94,6 +95,7 @@ pub fn Stream.peek<Source: Owned, Item: Owned + Copy, E>(
   distance: Distance = 0,
 ) -> Item? fails Refusal | E {
   claim if (old self).place(reader.handle) is none { fails Refusal and identical(self, old self) }
+  claim if fails Refusal(reason) { reason == (old self).refusal(reader.handle) }
   claim identical(@positions, old @positions) and @id == old @id
 
   position = @position(reader)
@@ -104,6 +106,7 @@ pub fn Stream.peek<Source: Owned, Item: Owned + Copy, E>(
 // Returns a new reader at the same place, which then moves independently.
 pub fn Stream.fork(edit self, reader: Reader<Source, Item>) -> Reader<Source, Item> fails Refusal {
   claim fails == ((old self).place(reader.handle) is none)
+  claim if fails Refusal(reason) { reason == (old self).refusal(reader.handle) }
   claim if fails {
     identical(self, old self)
   } else {
@@ -116,6 +119,7 @@ pub fn Stream.fork(edit self, reader: Reader<Source, Item>) -> Reader<Source, It
 // Ends a reader, and drops the items that only it could reach.
 pub fn Stream.release(edit self, reader: Reader<Source, Item>) fails Refusal {
   claim fails == ((old self).place(reader.handle) is none)
+  claim if fails Refusal(reason) { reason == (old self).refusal(reader.handle) }
   claim if fails { identical(self, old self) } else { @closed(old self, reader.handle) }
 
   @close(reader.handle)
@@ -124,6 +128,7 @@ pub fn Stream.release(edit self, reader: Reader<Source, Item>) fails Refusal {
 // Returns a mark at the reader's place. The items from there on are kept until it's released.
 pub fn Stream.mark(edit self, reader: Reader<Source, Item>) -> Mark<Source, Item> fails Refusal {
   claim fails == ((old self).place(reader.handle) is none)
+  claim if fails Refusal(reason) { reason == (old self).refusal(reader.handle) }
   claim if fails {
     identical(self, old self)
   } else {
@@ -138,6 +143,10 @@ pub fn Stream.mark(edit self, reader: Reader<Source, Item>) -> Mark<Source, Item
 pub fn Stream.rewind(edit self, reader: Reader<Source, Item>, mark: Mark<Source, Item>)
     fails Refusal {
   claim fails == ((old self).place(reader.handle) is none or (old self).place(mark.handle) is none)
+  claim if fails Refusal(reason) {
+    reason == ((old self).refusal(reader.handle) else (old self).refusal(mark.handle))
+  }
+
   claim if fails { identical(self, old self) }
   claim if succeeds { @place(reader.handle) == (old self).place(mark.handle) }
   claim @others_are_as_in(old self, reader.handle)
@@ -152,6 +161,7 @@ pub fn Stream.rewind(edit self, reader: Reader<Source, Item>, mark: Mark<Source,
 // Returns a new reader at a mark.
 pub fn Stream.fork_at(edit self, mark: Mark<Source, Item>) -> Reader<Source, Item> fails Refusal {
   claim fails == ((old self).place(mark.handle) is none)
+  claim if fails Refusal(reason) { reason == (old self).refusal(mark.handle) }
   claim if fails {
     identical(self, old self)
   } else {
@@ -164,6 +174,7 @@ pub fn Stream.fork_at(edit self, mark: Mark<Source, Item>) -> Reader<Source, Ite
 // Ends a mark, and drops the items that only it could reach.
 pub fn Stream.release_mark(edit self, mark: Mark<Source, Item>) fails Refusal {
   claim fails == ((old self).place(mark.handle) is none)
+  claim if fails Refusal(reason) { reason == (old self).refusal(mark.handle) }
   claim if fails { identical(self, old self) } else { @closed(old self, mark.handle) }
 
   @close(mark.handle)
@@ -172,6 +183,7 @@ pub fn Stream.release_mark(edit self, mark: Mark<Source, Item>) fails Refusal {
 // Returns the index of the reader's next item in the whole sequence, counting from 0.
 pub fn Stream.position(self, reader: Reader<Source, Item>) -> Int fails Refusal {
   claim if succeeds { @place(reader.handle) == result } else { @place(reader.handle) is none }
+  claim if fails Refusal(reason) { reason == @refusal(reader.handle) }
 
   @position_of(reader.handle)
 }
@@ -179,6 +191,7 @@ pub fn Stream.position(self, reader: Reader<Source, Item>) -> Int fails Refusal 
 // Returns the position that a reader has after rewinding to the mark.
 pub fn Stream.mark_position(self, mark: Mark<Source, Item>) -> Int fails Refusal {
   claim if succeeds { @place(mark.handle) == result } else { @place(mark.handle) is none }
+  claim if fails Refusal(reason) { reason == @refusal(mark.handle) }
 
   @position_of(mark.handle)
 }
@@ -212,6 +225,8 @@ fn Stream.position_of(self, handle: Handle) -> Int {
     @positions.get(handle.id) == result and @buffer.holds_at(result) > 0
   }
 
+  claim if fails Refusal(reason) { reason == @refusal(handle) }
+
   if handle.stream_id != @id { fail Refusal.wrong_stream }
   @positions.get(handle.id) else fail Refusal.released
 }
@@ -225,6 +240,7 @@ fn Stream.open(edit self, position: Int) -> Handle {
 
 fn Stream.close(edit self, handle: Handle) {
   claim fails == ((old self).place(handle) is none)
+  claim if fails Refusal(reason) { reason == (old self).refusal(handle) }
   claim if fails { identical(self, old self) } else { @closed(old self, handle) }
 
   _ = @position_of(handle)
@@ -288,6 +304,12 @@ spec fn count_at(positions: IdMap<Int>, at: Int) -> Int {
 // A handle's position, or none if the stream should refuse it.
 spec fn Stream.place(self, handle: Handle) -> Int? {
   if handle.stream_id == @id { @positions.get(handle.id) } else { none }
+}
+
+// Why the stream should refuse a handle, or none if it shouldn't.
+spec fn Stream.refusal(self, handle: Handle) -> Refusal? {
+  if @place(handle) is not none { return none }
+  if handle.stream_id == @id { :released } else { :wrong_stream }
 }
 
 // Whether no handle but this one has been moved, made or released since `before`.

@@ -165,7 +165,14 @@ test "streams with different ids refuse each other's handles" {
   expect stream.next(stranger, play) fails :wrong_stream
   expect stream.release(stranger) fails :wrong_stream
   expect stream.rewind(reader, other.mark(stranger)) fails :wrong_stream
+  expect stream.position(stranger) fails :wrong_stream
+  expect stream.mark_position(other.mark(stranger)) fails :wrong_stream
   expect stream.source.asks == 0 and stream.next(reader, play) == "a"
+}
+
+test "a refusal's message says which it is" {
+  expect "{Refusal.released}" == "the reader or mark has been released"
+  expect "{Refusal.wrong_stream}" == "the reader or mark belongs to another stream"
 }
 
 test "the source can be taken back, with the items that were only peeked at" {

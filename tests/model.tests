@@ -6,11 +6,21 @@ type Small = Int where 0 <= it < 8
 
 type Action = next | peek | fork | release | mark | rewind | fork_at | release_mark
 
+// Which of a step's handles come from another stream.
+type Foreign = neither | reader | mark | both
+
 // `reader` and `mark` pick from those that have been made so far, whether or not they're still
 // live. If the step gets as far as asking for the item at `jams_at`, the source fails.
-data Step { action: Action, reader: u8, mark: u8, distance: Small, jams_at: Small? }
+data Step {
+  action: Action,
+  reader: u8,
+  mark: u8,
+  distance: Small,
+  jams_at: Small?,
+  foreign: Foreign = :neither,
+}
 
-type Outcome = item(Text?) | done | refused | jammed
+type Outcome = item(Text?) | done | refused(Refusal) | jammed
 
 // A released reader or mark has no index.
 type Model {
@@ -35,8 +45,15 @@ fn Model.look(edit self, index: Int, jams_at: Small?) -> Outcome {
 fn Model.apply(edit self, step: Step) -> Outcome {
   reader = Int(step.reader) % @readers.size
   mark = Int(step.mark) % @marks.size
-  if step.action is not (:fork_at | :release_mark) and @readers[reader] is none { return :refused }
-  if step.action is :rewind | :fork_at | :release_mark and @marks[mark] is none { return :refused }
+  if step.action is not (:fork_at | :release_mark) {
+    if step.foreign is :reader | :both { return :refused(:wrong_stream) }
+    if @readers[reader] is none { return :refused(:released) }
+  }
+
+  if step.action is :rewind | :fork_at | :release_mark {
+    if step.foreign is :mark | :both { return :refused(:wrong_stream) }
+    if @marks[mark] is none { return :refused(:released) }
+  }
 
   match step.action {
     :next => {
@@ -78,15 +95,21 @@ type Real {
   marks: List<Mark<Tape, Text>>,
 }
 
-fn Real.new(items: [Text]) -> Real {
-  var (stream, reader) = Stream<Tape, Text>.new(Tape { items: copy items })
+fn Real.new(items: [Text], id: Int) -> Real {
+  var (stream, reader) = Stream<Tape, Text>.new(Tape { items: copy items }, id)
   mark = stream.mark(reader)
   Real { stream, readers: [reader], marks: [mark] }
 }
 
-fn Real.apply(edit self, step: Step) -> Outcome {
-  reader = @readers[Int(step.reader) % @readers.size]
-  mark = @marks[Int(step.mark) % @marks.size]
+fn Real.reader(self, step: Step) -> Reader<Tape, Text> {
+  @readers[Int(step.reader) % @readers.size]
+}
+
+fn Real.mark(self, step: Step) -> Mark<Tape, Text> { @marks[Int(step.mark) % @marks.size] }
+
+fn Real.apply(edit self, step: Step, other: Real) -> Outcome {
+  reader = if step.foreign is :reader | :both { other.reader(step) } else { @reader(step) }
+  mark = if step.foreign is :mark | :both { other.mark(step) } else { @mark(step) }
   match step.action {
     :next => return :item(@stream.next(reader, (edit tape) => play(edit tape, step.jams_at)))
     :peek => {
@@ -106,11 +129,14 @@ fn Real.apply(edit self, step: Step) -> Outcome {
 
 fn expect_agreement(size: Size, steps: [Step]) {
   items = List.filled_by(size, index => "item {index}")
-  var real = Real.new(items), model = Model { items }
+  var real = Real.new(items, id: 1), model = Model { items }
+
+  // Its handles differ from the first two of `real` only in which stream they belong to.
+  other = Real.new(items, id: 2)
   for step in steps {
-    outcome = real.apply(step) catch e {
+    outcome = real.apply(step, other) catch e {
       match e {
-        Refusal(_) => Outcome.refused
+        Refusal(reason) => Outcome.refused(reason)
         Jammed(_) => Outcome.jammed
       }
     }
@@ -133,7 +159,17 @@ fn expect_agreement(size: Size, steps: [Step]) {
 }
 
 test "a stream agrees with a collected list" (size: Small, steps: List<Step>) {
+  expect_agreement(size, steps.map(step => Step { ..step, foreign: :neither }))
   expect_agreement(size, steps)
+}
+
+test "it agrees on why each call is refused, for live, released and foreign handles" {
+  first = Step { action: :next, reader: 0, mark: 0, distance: 0, jams_at: none }
+  expect_agreement(3, [
+    Step { ..first, action: each(:peek, :release) },
+    Step { ..first, action: each(:peek, :release_mark) },
+    Step { ..first, action: each(Action.all), foreign: each(Foreign.all) },
+  ])
 }
 
 test "it agrees for every run of four actions" {
