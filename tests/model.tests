@@ -10,13 +10,13 @@ type Action = next | peek | fork | release | mark | rewind | fork_at | release_m
 type Foreign = neither | reader | mark | both
 
 // `reader` and `mark` pick from those that have been made so far, whether or not they're still
-// live. If the step gets as far as asking for the item at `jams_at`, the source fails.
+// live. If the step asks for more than `jams_after` new items, the source fails.
 data Step {
   action: Action,
-  reader: u8,
-  mark: u8,
+  reader: u16,
+  mark: u16,
   distance: Small,
-  jams_at: Small?,
+  jams_after: Small?,
   foreign: Foreign = :neither,
 }
 
@@ -31,10 +31,14 @@ type Model {
   needed: Int = 0,
 }
 
-fn Model.look(edit self, index: Int, jams_at: Small?) -> Outcome {
+fn Model.of(size: Size) -> Model {
+  Model { items: List.filled_by(size, index => "item {index}") }
+}
+
+fn Model.look(edit self, index: Int, jams_after: Small?) -> Outcome {
   needed = min(index, @items.size) + 1
-  if jams_at is some(jam) and @needed <= jam < needed {
-    @needed = jam
+  if jams_after is some(count) and @needed + count < needed {
+    @needed += count
     return :jammed
   }
 
@@ -58,11 +62,14 @@ fn Model.apply(edit self, step: Step) -> Outcome {
   match step.action {
     :next => {
       index = @readers[reader] else panic("it's live")
-      outcome = @look(index, step.jams_at)
+      outcome = @look(index, step.jams_after)
       if outcome is :item(some(_)) { @readers[reader] = index + 1 }
       return outcome
     }
-    :peek => return @look((@readers[reader] else panic("it's live")) + step.distance, step.jams_at)
+    :peek => {
+      index = @readers[reader] else panic("it's live")
+      return @look(index + step.distance, step.jams_after)
+    }
     :fork => @readers.push(@readers[reader])
     :release => @readers[reader] = none
     :mark => @marks.push(@readers[reader])
@@ -78,8 +85,8 @@ fn Model.apply(edit self, step: Step) -> Outcome {
 data Tape { items: List<Text>, at: Size = 0, end_count: Int = 0 }
 data Jammed {}
 
-fn play(edit tape: Tape, jams_at: Small?) -> Text? {
-  if jams_at is some(jam) and jam == tape.at { fail Jammed {} }
+fn play(edit tape: Tape, jams_at: Int?) -> Text? {
+  if jams_at == tape.at { fail Jammed {} }
   if tape.at == tape.items.size {
     tape.end_count += 1
     return none
@@ -110,10 +117,11 @@ fn Real.mark(self, step: Step) -> Mark<Tape, Text> { @marks[Int(step.mark) % @ma
 fn Real.apply(edit self, step: Step, other: Real) -> Outcome {
   reader = if step.foreign is :reader | :both { other.reader(step) } else { @reader(step) }
   mark = if step.foreign is :mark | :both { other.mark(step) } else { @mark(step) }
+  jams_at = step.jams_after.map(count => @stream.source.at + count)
   match step.action {
-    :next => return :item(@stream.next(reader, (edit tape) => play(edit tape, step.jams_at)))
+    :next => return :item(@stream.next(reader, (edit tape) => play(edit tape, jams_at)))
     :peek => {
-      item = @stream.peek(reader, (edit tape) => play(edit tape, step.jams_at), step.distance)
+      item = @stream.peek(reader, (edit tape) => play(edit tape, jams_at), step.distance)
       return :item(item)
     }
     :fork => @readers.push(@stream.fork(reader))
@@ -128,11 +136,11 @@ fn Real.apply(edit self, step: Step, other: Real) -> Outcome {
 }
 
 fn expect_agreement(size: Size, steps: [Step]) {
-  items = List.filled_by(size, index => "item {index}")
-  var real = Real.new(items, id: 1), model = Model { items }
+  var model = Model.of(size)
+  var real = Real.new(model.items, id: 1)
 
   // Its handles differ from the first two of `real` only in which stream they belong to.
-  other = Real.new(items, id: 2)
+  other = Real.new(model.items, id: 2)
   for step in steps {
     outcome = real.apply(step, other) catch e {
       match e {
@@ -164,7 +172,7 @@ test "a stream agrees with a collected list" (size: Small, steps: List<Step>) {
 }
 
 test "it agrees on why each call is refused, for live, released and foreign handles" {
-  first = Step { action: :next, reader: 0, mark: 0, distance: 0, jams_at: none }
+  first = Step { action: :next, reader: 0, mark: 0, distance: 0, jams_after: none }
   expect_agreement(3, [
     Step { ..first, action: each(:peek, :release) },
     Step { ..first, action: each(:peek, :release_mark) },
@@ -176,22 +184,92 @@ test "it agrees for every run of four actions" {
   actions = [each(Action.all), each(Action.all), each(Action.all), each(Action.all)]
 
   // The steps use the second reader and mark once there is one. Then the first reader reads on.
-  var steps = actions.map(action => Step { action, reader: 1, mark: 1, distance: 1, jams_at: none })
-  steps.grow_by(4, Step { action: :next, reader: 0, mark: 0, distance: 0, jams_at: none })
+  var steps =
+    actions.map(action => Step { action, reader: 1, mark: 1, distance: 1, jams_after: none })
+  steps.grow_by(4, Step { action: :next, reader: 0, mark: 0, distance: 0, jams_after: none })
   expect_agreement(3, steps)
 }
 
-// Generated runs are short, so these ones are long enough to have many live handles.
-test "it agrees over long runs" {
+test "it agrees over long runs in which most handles have been released" {
   var rng = random.new(each(0..10))
   actions = Action.all + List.filled(24, Action.next)
   steps = List.filled_by(1500, _ => Step {
     action: actions[rng.below(actions.size)],
-    reader: u8(rng.below(256)),
-    mark: u8(rng.below(256)),
+    reader: u16(rng.below(256)),
+    mark: u16(rng.below(256)),
     distance: rng.below(8),
-    jams_at: none,
+    jams_after: none,
   })
 
   expect_agreement(200, steps)
+}
+
+// Picks a live handle, apart from one time in twenty, when it may pick a released one.
+fn pick(edit rng: random.Rng, places: [Int?]) -> u16 {
+  live = List.filled_by(places.size, at => at).filter(at => places[at] is not none)
+  u16(
+    if live.is_empty() or rng.below(20) == 0 {
+      rng.below(places.size)
+    } else {
+      live[rng.below(live.size)]
+    }
+  )
+}
+
+fn live_count(places: [Int?]) -> Int { places.count(place => place is not none) }
+
+// Generated runs are short, so this plans one that's long. It keeps up to `crowd` readers and as
+// many marks live, goes on well past the source's end, and then releases every handle.
+fn busy_run(seed: u32, size: Size, crowd: Int) -> List<Step> {
+  var rng = random.new(seed), model = Model.of(size), steps = List<Step>(), steps_left = 300
+  actions = Action.all[..] + [Action.fork, :mark] + List.filled(24, Action.next)
+  while steps_left > 0 {
+    step = Step {
+      action: actions[rng.below(actions.size)],
+      reader: pick(edit rng, model.readers),
+      mark: pick(edit rng, model.marks),
+      distance: rng.below(8),
+      jams_after: if rng.below(2) == 0 { some(rng.below(3)) } else { none },
+      foreign: if rng.below(40) == 0 { Foreign.all[rng.below(4)] } else { :neither },
+    }
+
+    readers = live_count(model.readers)
+    if step.action is :release and readers == 1 { continue }
+    if step.action is :fork | :fork_at and readers == crowd { continue }
+    if step.action is :mark and live_count(model.marks) == crowd { continue }
+    _ = model.apply(step)
+    steps.push(step)
+    if model.readers.has(size) { steps_left -= 1 }
+  }
+
+  last = Step { action: :release, reader: 0, mark: 0, distance: 0, jams_after: none }
+  for at, place in model.readers {
+    if place is not none { steps.push(Step { ..last, reader: u16(at) }) }
+  }
+
+  for at, place in model.marks {
+    if place is not none {
+      steps.push(Step { ..last, action: :release_mark, mark: u16(at) })
+    }
+  }
+
+  steps
+}
+
+test "it agrees over long, busy runs" (seed: u32) {
+  expect_agreement(50, busy_run(seed, 50, crowd: 4))
+}
+
+test "it agrees over long runs that are known to reach every kind of outcome" {
+  size = 150
+  steps = busy_run(u32(each(0..4)), size, crowd: each(2, 5, 16))
+  expect_agreement(size, steps)
+
+  // A change to the plan could otherwise leave these runs testing very little.
+  var model = Model.of(size)
+  outcomes = steps.map(step => model.apply(step))
+  expect outcomes.count(outcome => outcome is :refused(_)) < steps.size / 10
+  for kind in [Outcome.jammed, :item(none), :refused(:released), :refused(:wrong_stream)] {
+    expect outcomes.count(outcome => outcome == kind) >= 10
+  }
 }
