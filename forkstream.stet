@@ -78,7 +78,7 @@ pub fn Stream.next<Source: Owned, Item: Owned + Copy, E>(
     @place(reader.handle) == at + Int(succeeds and result is not none)
   }
 
-  claim @others_are_as_in(old self, reader.handle)
+  claim @others_are_as_in(old self, reader.handle) and @live_count() == (old self).live_count()
 
   position = @position(reader)
   if not @fill(position, 0, fetch) { return none }
@@ -149,7 +149,7 @@ pub fn Stream.rewind(edit self, reader: Reader<Source, Item>, mark: Mark<Source,
 
   claim if fails { identical(self, old self) }
   claim if succeeds { @place(reader.handle) == (old self).place(mark.handle) }
-  claim @others_are_as_in(old self, reader.handle)
+  claim @others_are_as_in(old self, reader.handle) and @live_count() == (old self).live_count()
 
   origin = @position(reader)
   target = @mark_position(mark)
@@ -197,7 +197,11 @@ pub fn Stream.mark_position(self, mark: Mark<Source, Item>) -> Int fails Refusal
 }
 
 // Returns how many items have been pulled from the source.
-pub fn Stream.pulled_count(self) -> Int { @buffer.end() }
+pub fn Stream.pulled_count(self) -> Int {
+  claim result == @pulled()
+
+  @buffer.end()
+}
 
 // Returns how many items the stream is holding.
 pub fn Stream.buffered_count(self) -> Size {
@@ -207,15 +211,27 @@ pub fn Stream.buffered_count(self) -> Size {
   }
 
   claim result == 0 or @positions.values.has(@pulled() - result)
+  claim result == @buffered()
 
   @buffer.size()
 }
 
 // Returns how many handles haven't been released. If this keeps growing, some are being forgotten.
-pub fn Stream.handle_count(self) -> Size { @positions.size() }
+pub fn Stream.handle_count(self) -> Size {
+  claim result == @live_count()
+
+  @positions.size()
+}
 
 // Ends the stream. Returns its source, and the items that were pulled and are still buffered.
 pub fn Stream.into_parts(take self) -> (Source, List<Item>) {
+  spec before = old self
+
+  claim identical(result.0, before.source) and result.1.size == before.buffered()
+  claim every i, item in result.1 {
+    identical(some(item), before.buffer.item_at(before.pulled() - result.1.size + i))
+  }
+
   Stream { source, buffer, .. } = take self
   (source, buffer.into_list())
 }
@@ -254,6 +270,7 @@ fn remove_position(edit positions: IdMap<Int>, id: Id<Int>) -> Int {
 
   proved require before.has(id)
   claim before.get(id) == result and not positions.has(id)
+  claim positions.size() == before.size() - 1
   claim every other: Id<Int> { other == id or positions.get(other) == before.get(other) }
   claim every at: Int {
     count_at(positions, at) == count_at(before, at) - Int(at == result)
@@ -306,6 +323,8 @@ spec fn Stream.place(self, handle: Handle) -> Int? {
   if handle.stream_id == @id { @positions.get(handle.id) } else { none }
 }
 
+spec fn Stream.live_count(self) -> Int { @positions.values.size }
+
 // Why the stream should refuse a handle, or none if it shouldn't.
 spec fn Stream.refusal(self, handle: Handle) -> Refusal? {
   if @place(handle) is not none { return none }
@@ -322,10 +341,13 @@ spec fn Stream.opened(self, before: Stream<Source, Item>, handle: Handle, origin
   before.place(handle) is none
     and @place(handle) == before.place(origin)
     and @others_are_as_in(before, handle)
+    and @live_count() == before.live_count() + 1
 }
 
 spec fn Stream.closed(self, before: Stream<Source, Item>, handle: Handle) -> Bool {
-  @place(handle) is none and @others_are_as_in(before, handle)
+  @place(handle) is none
+    and @others_are_as_in(before, handle)
+    and @live_count() == before.live_count() - 1
 }
 
 // These let proved.stet say where a reader is, and what's in the buffer.
@@ -334,6 +356,8 @@ internal spec fn Stream.reader_place(self, reader: Reader<Source, Item>) -> Int?
 }
 
 internal spec fn Stream.pulled(self) -> Int { @buffer.limit() }
+
+internal spec fn Stream.buffered(self) -> Int { @pulled() - @buffer.start }
 
 internal spec fn Stream.holds_only_items_of(self, sequence: [Item]) -> Bool {
   @pulled() <= sequence.size

@@ -181,3 +181,14 @@ test "the source can be taken back, with the items that were only peeked at" {
   var (tape, unread) = stream.into_parts()
   expect unread == ["b", "c"] and play(edit tape) == "d"
 }
+
+test "the items that are taken back start at the earliest handle, even if that's a mark" {
+  var (stream, reader) = stream_of("a b c d e")
+  expect stream.next(reader, play) == "a"
+  _ = stream.mark(reader)
+  ahead = stream.fork(reader)
+  expect stream.next(reader, play) == "b"
+  for word in ["b", "c", "d"] { expect stream.next(ahead, play) == word }
+  var (tape, buffered) = stream.into_parts()
+  expect buffered == ["b", "c", "d"] and play(edit tape) == "e"
+}

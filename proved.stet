@@ -119,3 +119,20 @@ pub fn Run.change(edit self, change: Change) {
 
 // This call has the claims about what's buffered checked for a stream of Texts.
 pub fn Run.buffered_count(self) -> Size { @stream.buffered_count() }
+
+pub fn Run.pulled_count(self) -> Int {
+  claim result == @stream.source.at
+
+  @stream.pulled_count()
+}
+
+// The buffered items are the last ones that were played, so the tape carries on where they end.
+pub fn Run.into_parts(take self) -> (Tape, List<Text>) {
+  spec tape = old @stream.source
+
+  claim result.0 == tape
+  claim result.1 == tape.items[tape.at - (old @stream).buffered()..tape.at]
+
+  Run { stream } = take self
+  stream.into_parts()
+}

@@ -35,6 +35,16 @@ fn Model.of(size: Size) -> Model {
   Model { items: List.filled_by(size, index => "item {index}") }
 }
 
+fn live_count(places: [Int?]) -> Int { places.count(place => place is not none) }
+
+fn Model.pulled(self) -> Int { min(@needed, @items.size) }
+
+// The items that have been pulled, from the earliest live reader or mark onward.
+fn Model.reachable(self) -> [Text] {
+  earliest = (@readers + @marks).filter_map(index => index).min() else @pulled()
+  @items[earliest..@pulled()]
+}
+
 fn Model.look(edit self, index: Int, jams_after: Small?) -> Outcome {
   needed = min(index, @items.size) + 1
   if jams_after is some(count) and @needed + count < needed {
@@ -155,15 +165,19 @@ fn expect_agreement(size: Size, steps: [Step]) {
     expect real.marks.map(mark => some(real.stream.mark_position(mark)) catch _ { none })
       == model.marks
 
-    pulled = min(model.needed, size)
+    pulled = model.pulled()
     expect real.stream.source.at == pulled and real.stream.pulled_count() == pulled
     expect real.stream.source.end_count == Int(model.needed > size)
     expect real.stream.is_exhausted == (model.needed > size)
 
-    live = (model.readers + model.marks).filter_map(index => index)
-    expect real.stream.handle_count() == live.size
-    expect real.stream.buffered_count() == pulled - (live.min() else pulled)
+    expect real.stream.handle_count() == live_count(model.readers + model.marks)
+    expect real.stream.buffered_count() == model.reachable().size
   }
+
+  (tape, buffered) = (take real.stream).into_parts()
+  expect tape
+    == Tape { items: model.items, at: model.pulled(), end_count: Int(model.needed > size) }
+  expect buffered == model.reachable()
 }
 
 test "a stream agrees with a collected list" (size: Small, steps: List<Step>) {
@@ -216,8 +230,6 @@ fn pick(edit rng: random.Rng, places: [Int?]) -> u16 {
   )
 }
 
-fn live_count(places: [Int?]) -> Int { places.count(place => place is not none) }
-
 // Generated runs are short, so this plans one that's long. It keeps up to `crowd` readers and as
 // many marks live, goes on well past the source's end, and then releases every handle.
 fn busy_run(seed: u32, size: Size, crowd: Int) -> List<Step> {
@@ -257,7 +269,11 @@ fn busy_run(seed: u32, size: Size, crowd: Int) -> List<Step> {
 }
 
 test "it agrees over long, busy runs" (seed: u32) {
-  expect_agreement(50, busy_run(seed, 50, crowd: 4))
+  steps = busy_run(seed, 50, crowd: 4)
+  expect_agreement(50, steps)
+
+  // This one ends the stream while it still has handles.
+  expect_agreement(50, steps[..steps.size / 2])
 }
 
 test "it agrees over long runs that are known to reach every kind of outcome" {
