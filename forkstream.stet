@@ -20,7 +20,12 @@ pub type Reader<Source, Item> { handle: Handle }
 // A place in a stream that stays where it is, for readers to come back to.
 pub type Mark<Source, Item> { handle: Handle }
 
-type Handle { stream_id: Int, id: Id<Int> }
+// A stream numbers its handles in the order that it makes them. An IdMap never repeats an id, but
+// its claims don't say so, and it's the serial number that proves a released handle stays released.
+type Handle { stream_id: Int, id: Id<Entry>, serial: Int }
+
+// What a stream keeps for a live handle.
+type Entry { position: Int, serial: Int }
 
 // Why a call refused a reader or a mark. A call that's refused changes nothing.
 pub type Refusal = released | wrong_stream
@@ -42,11 +47,20 @@ pub unique type Stream<Source: Owned, Item: Owned + Copy> {
   // Whether `fetch` has returned none. Readers may still have buffered items to read.
   pub readonly is_exhausted: Bool,
   buffer: Buffer<Item>,
-  // The position of each live handle, which has a hold on it in the buffer.
-  positions: IdMap<Int>,
+  // Each live handle has an entry, and a hold on its position in the buffer.
+  entries: IdMap<Entry>,
+  next_serial: Int,
 }
-  claim every at: Int { @buffer.holds_at(at) == count_at(@positions, at) }
+  claim every at: Int { @buffer.holds_at(at) == count_at(@entries, at) }
   claim @buffer.is_trimmed()
+  claim every entry in @entries.values { entry.serial < @next_serial }
+
+  // A released handle is refused for ever.
+  claim every method {
+    every handle: Handle {
+      if (old self).has_released(handle) { @has_released(handle) }
+    }
+  }
 
 // Returns a stream and its first reader. Nothing is pulled yet.
 //
@@ -59,9 +73,18 @@ pub fn Stream.new(
   claim result.0.place(result.1.handle) == 0 and result.0.handle_count() == 1
   claim result.0.buffer.limit() == 0 and not result.0.is_exhausted
 
-  var positions = IdMap<Int>.new()
-  handle = Handle { stream_id: id, id: positions.add(0) }
-  (Stream { id, source, is_exhausted: false, buffer: Buffer.new(), positions }, Reader { handle })
+  var entries = IdMap<Entry>.new()
+  handle = Handle { stream_id: id, id: entries.add(Entry { position: 0, serial: 0 }), serial: 0 }
+  stream = Stream<Source, Item> {
+    id,
+    source,
+    is_exhausted: false,
+    buffer: Buffer.new(),
+    entries,
+    next_serial: 1,
+  }
+
+  (stream, Reader { handle })
 }
 
 // Returns the reader's next item and moves past it, or returns none at the end.
@@ -82,7 +105,7 @@ pub fn Stream.next<Source: Owned, Item: Owned + Copy, E>(
 
   position = @position(reader)
   if not @fill(position, 0, fetch) { return none }
-  @positions.at(reader.handle.id) = position + 1
+  @entries.at(reader.handle.id).position = position + 1
   @buffer.pass(position)
 }
 
@@ -96,7 +119,7 @@ pub fn Stream.peek<Source: Owned, Item: Owned + Copy, E>(
 ) -> Item? fails Refusal | E {
   claim if (old self).place(reader.handle) is none { fails Refusal and identical(self, old self) }
   claim if fails Refusal(reason) { reason == (old self).refusal(reader.handle) }
-  claim identical(@positions, old @positions) and @id == old @id
+  claim identical(@entries, old @entries) and @id == old @id
 
   position = @position(reader)
   if not @fill(position, distance, fetch) { return none }
@@ -153,7 +176,7 @@ pub fn Stream.rewind(edit self, reader: Reader<Source, Item>, mark: Mark<Source,
 
   origin = @position(reader)
   target = @mark_position(mark)
-  @positions.at(reader.handle.id) = target
+  @entries.at(reader.handle.id).position = target
   @buffer.hold(target)
   @buffer.release(origin)
 }
@@ -206,11 +229,11 @@ pub fn Stream.pulled_count(self) -> Int {
 // Returns how many items the stream is holding.
 pub fn Stream.buffered_count(self) -> Size {
   // They're all the pulled items that a live handle can reach, and no others.
-  claim every position in @positions.values { @pulled() - result <= position <= @pulled() } by {
-    prove @buffer.holds_at(position) > 0
+  claim every entry in @entries.values { @pulled() - result <= entry.position <= @pulled() } by {
+    prove @buffer.holds_at(entry.position) > 0
   }
 
-  claim result == 0 or @positions.values.has(@pulled() - result)
+  claim result == 0 or @entries.values.any(entry => entry.position == @pulled() - result)
   claim result == @buffered()
 
   @buffer.size()
@@ -220,7 +243,7 @@ pub fn Stream.buffered_count(self) -> Size {
 pub fn Stream.handle_count(self) -> Size {
   claim result == @live_count()
 
-  @positions.size()
+  @entries.size()
 }
 
 // Ends the stream. Returns its source, and the items that were pulled and are still buffered.
@@ -237,21 +260,22 @@ pub fn Stream.into_parts(take self) -> (Source, List<Item>) {
 }
 
 fn Stream.position_of(self, handle: Handle) -> Int {
-  claim if succeeds {
-    @positions.get(handle.id) == result and @buffer.holds_at(result) > 0
-  }
-
+  claim if succeeds { @place(handle) == result and @buffer.holds_at(result) > 0 }
   claim if fails Refusal(reason) { reason == @refusal(handle) }
 
   if handle.stream_id != @id { fail Refusal.wrong_stream }
-  @positions.get(handle.id) else fail Refusal.released
+  entry = @entries.get(handle.id) else fail Refusal.released
+  if entry.serial != handle.serial { fail Refusal.released }
+  entry.position
 }
 
 fn Stream.open(edit self, position: Int) -> Handle {
   proved require @buffer.holds_at(position) > 0
 
   @buffer.hold(position)
-  Handle { stream_id: @id, id: @positions.add(position) }
+  serial = @next_serial
+  @next_serial += 1
+  Handle { stream_id: @id, id: @entries.add(Entry { position, serial }), serial }
 }
 
 fn Stream.close(edit self, handle: Handle) {
@@ -260,23 +284,23 @@ fn Stream.close(edit self, handle: Handle) {
   claim if fails { identical(self, old self) } else { @closed(old self, handle) }
 
   _ = @position_of(handle)
-  position = remove_position(edit @positions, handle.id)
-  @buffer.release(position)
+  entry = remove_entry(edit @entries, handle.id)
+  @buffer.release(entry.position)
 }
 
 // This is apart from Stream so that it's proved once, and not again for each user's types.
-fn remove_position(edit positions: IdMap<Int>, id: Id<Int>) -> Int {
-  spec before = old positions
+fn remove_entry(edit entries: IdMap<Entry>, id: Id<Entry>) -> Entry {
+  spec before = old entries
 
   proved require before.has(id)
-  claim before.get(id) == result and not positions.has(id)
-  claim positions.size() == before.size() - 1
-  claim every other: Id<Int> { other == id or positions.get(other) == before.get(other) }
+  claim before.get(id) == result and not entries.has(id)
+  claim entries.size() == before.size() - 1
+  claim every other: Id<Entry> { other == id or entries.get(other) == before.get(other) }
   claim every at: Int {
-    count_at(positions, at) == count_at(before, at) - Int(at == result)
+    count_at(entries, at) == count_at(before, at) - Int(at == result.position)
   }
 
-  positions.remove(id) else panic("the caller has checked the handle")
+  entries.remove(id) else panic("the caller has checked the handle")
 }
 
 // Pulls items until the one that's `distance` past `position` is in the buffer. Returns false if
@@ -314,16 +338,22 @@ internal fn Stream.fill<Source: Owned, Item: Owned + Copy, E>(
 
 // The claims above are written in these terms.
 
-spec fn count_at(positions: IdMap<Int>, at: Int) -> Int {
-  positions.values.count(each => each == at)
+spec fn count_at(entries: IdMap<Entry>, at: Int) -> Int {
+  entries.values.count(entry => entry.position == at)
 }
 
 // A handle's position, or none if the stream should refuse it.
 spec fn Stream.place(self, handle: Handle) -> Int? {
-  if handle.stream_id == @id { @positions.get(handle.id) } else { none }
+  entry = try @entries.get(handle.id)
+  if handle.stream_id == @id and handle.serial == entry.serial { entry.position } else { none }
 }
 
-spec fn Stream.live_count(self) -> Int { @positions.values.size }
+// Whether the stream has already made the handle's serial number, and the handle isn't live.
+spec fn Stream.has_released(self, handle: Handle) -> Bool {
+  handle.stream_id == @id and handle.serial < @next_serial and @place(handle) is none
+}
+
+spec fn Stream.live_count(self) -> Int { @entries.values.size }
 
 // Why the stream should refuse a handle, or none if it shouldn't.
 spec fn Stream.refusal(self, handle: Handle) -> Refusal? {
@@ -336,16 +366,17 @@ spec fn Stream.others_are_as_in(self, before: Stream<Source, Item>, handle: Hand
   every other: Handle { other == handle or @place(other) == before.place(other) }
 }
 
-// Whether `handle` is new since `before`, and is where `origin` is.
+// Whether `handle` was neither live nor released in `before`, and is where `origin` is.
 spec fn Stream.opened(self, before: Stream<Source, Item>, handle: Handle, origin: Handle) -> Bool {
   before.place(handle) is none
+    and not before.has_released(handle)
     and @place(handle) == before.place(origin)
     and @others_are_as_in(before, handle)
     and @live_count() == before.live_count() + 1
 }
 
 spec fn Stream.closed(self, before: Stream<Source, Item>, handle: Handle) -> Bool {
-  @place(handle) is none
+  @has_released(handle)
     and @others_are_as_in(before, handle)
     and @live_count() == before.live_count() - 1
 }

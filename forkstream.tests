@@ -110,6 +110,19 @@ test "a released reader is refused, even once a new one has taken its memory" {
   expect stream.source.asks == 0 and stream.next(successor, play) == "a"
 }
 
+test "a released handle stays refused, however often its memory is reused" {
+  var (stream, reader) = stream_of("a")
+  released = stream.mark(reader)
+  stream.release_mark(released)
+
+  // That's enough for a 16-bit counter to come round again.
+  for _ in 0..70_000 {
+    successor = stream.mark(reader)
+    expect stream.mark_position(released) fails :released
+    stream.release_mark(successor)
+  }
+}
+
 test "a reader can rewind to a mark any number of times, even from the end" {
   var (stream, reader) = stream_of("a b c")
   expect stream.next(reader, play) == "a"
