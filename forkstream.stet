@@ -62,6 +62,18 @@ pub unique type Stream<Source: Owned, Item: Owned + Copy> {
     }
   }
 
+  // An exhausted source is left alone for ever.
+  claim every method {
+    if old @is_exhausted { @is_exhausted and identical(@source, old @source) }
+  }
+
+  // Only a read or a peek touches the source.
+  claim every method except [next, peek, fill] {
+    identical(@source, old @source)
+      and @is_exhausted == old @is_exhausted
+      and @pulled() == (old self).pulled()
+  }
+
 // Returns a stream and its first reader. Nothing is pulled yet.
 //
 // If you have several streams of one type, give each its own id, and they'll refuse each other's
