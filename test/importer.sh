@@ -1,0 +1,89 @@
+#!/bin/sh
+# Uses the package from another project, which proves some of its claims again for its own types.
+set -eu
+
+package=$PWD
+project=$(mktemp -d)
+trap 'rm -rf "$project"' EXIT
+cd "$project"
+mkdir src
+cp "$package/package.stet" .
+stet add "$package" scope/forkstream
+
+# Proves and runs the program on standard input, which should print the given lines.
+expect_output() {
+  cat > src/main.stet
+  stet prove --thorough
+  stet run src/main.stet > printed
+  printf '%s\n' "$@" | diff - printed
+}
+
+sed -n '/^```stet$/,/^```$/p' "$package/README.md" | grep -v '^```' |
+  expect_output 'item 2' 'item 1' 'item 2' 'item 3' 'item 1' 'item 1'
+
+expect_output '2 2 2' 3 1 '2 3' 3 <<'END'
+// A user's program, with types that the package's own proofs never see. One stream is the source of
+// another, so its fetch can fail with a Refusal as well as with a failure of its own.
+import scope/forkstream { Reader, Stream }
+
+data Reading { label: Text, value: F64 }
+data Unplugged {}
+
+type Readings { stream: Stream<List<F64>, Reading>, reader: Reader<List<F64>, Reading> }
+
+fn sample(edit values: List<F64>) -> Reading? {
+  value = try values.pop()
+  if value < 0.0 { fail Unplugged {} }
+  Reading { label: "{value}", value }
+}
+
+fn next_label(edit readings: Readings) -> Text? {
+  (try readings.stream.next(readings.reader, sample)).label
+}
+
+fn main() {
+  var (inner, inner_reader) = Stream<List<F64>, Reading>.new([3.0, 2.0, 1.0])
+  start = inner.mark(inner_reader)
+  _ = inner.peek(inner_reader, sample, 1)
+  inner.rewind(inner_reader, start)
+  inner.release(inner.fork(inner.fork_at(start)))
+  inner.release_mark(start)
+  Console.print("{inner.pulled_count()} {inner.buffered_count()} {inner.handle_count()}")
+
+  var (labels, reader) =
+    Stream<Readings, Text>.new(Readings { stream: inner, reader: inner_reader })
+  Console.print(labels.peek(reader, next_label, 2) else "the end")
+  Console.print(labels.next(reader, next_label) else "the end")
+  (readings, unread) = labels.into_parts()
+  Console.print(unread.join(" "))
+  Console.print("{(take readings.stream).into_parts().1.size}")
+}
+END
+
+# A program with the given line should be refused with the given error code.
+expect_error() {
+  cat > src/main.stet <<END
+import scope/forkstream { Stream }
+
+fn main() {
+  var (stream, reader) = Stream<Int, Int>.new(0)
+  $2
+  Console.print("{stream.position(reader)}")
+}
+END
+  if stet check > report 2>&1 || ! grep -q "error: $1:" report; then
+    echo "expected the error $1 for: $2"
+    cat report
+    exit 1
+  fi
+}
+
+# A handle from a stream of another type, and a mark in place of a reader.
+expect_error type-mismatch 'stream.release(Stream<Int, Text>.new(0).1)'
+expect_error type-mismatch 'stream.release(stream.mark(reader))'
+
+# Each of these would let an item be pulled twice or skipped, or an exhausted source be asked again.
+expect_error unmet-trait '_ = (copy stream).into_parts()'
+expect_error use-after-move '_ = stream.into_parts()'
+expect_error private-field 'stream.source += 1'
+expect_error private-field 'stream.is_exhausted = false'
