@@ -23,3 +23,5 @@
   dropped. To keep them, call `into_parts` instead.
 - A reader that reads past the end stays at the end.
 - If `rewind` could refuse both of its handles, it gives the reader's reason.
+- If `fetch` reads another stream and is refused, that `Refusal` reaches the caller like any failed
+  fetch. It isn't about the caller's own handle, and what was pulled before it stays buffered.

@@ -74,6 +74,14 @@ test "one stream can be the source of another, as a lexer's is for a parser" {
   expect runs.next(run_reader, next_run) is none
 }
 
+test "an inner stream's refusal is a failed fetch, and leaves the outer reader live" {
+  var (stream, reader) = Stream<Deque<Char>, Char>.new(Deque.of("ab".char_list()))
+  stream.release(reader)
+  var (runs, run_reader) = Stream<Letters, Text>.new(Letters { stream, reader })
+  expect runs.next(run_reader, next_run) fails :released
+  expect runs.position(run_reader) == 0 and not runs.is_exhausted
+}
+
 fn count_up(edit count: Int) -> Int? {
   count += 1
   count
