@@ -16,6 +16,7 @@
    reach, and all that somebody can.
 5. A released handle is refused for ever, and using it changes nothing.
 6. A failed fetch loses no item and moves no reader.
+7. A large backlog's memory is given back as it drains.
 
 ## Other rules
 - Releasing a handle twice is refused, like any other use of a released one.

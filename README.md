@@ -60,11 +60,12 @@ speeds. Build it with `stet build demo/main.stet -o tmp/demo`, and run `tmp/demo
   changes nothing.
 - **Several streams.** A handle from a stream of another type doesn't compile. Give streams of the
   same type different ids, and they refuse each other's handles with `Refusal.wrong_stream`. Streams
-  that share an id can't tell their handles apart.
+  that share an id can't tell their handles apart, so one may accept the other's or call it
+  released.
 - **Items.** A peek returns a copy, and so does a read while another handle can reach the item. Put
   an item in a `Frozen` if it's large or can't be copied.
 - **Cost.** A call takes amortized constant time, plus the items that it pulls or drops, however many
-  handles there are. bench/main.stet measures 10 to 20 ns to read an Int, even with 100,000 readers
+  handles there are. bench/main.stet measures 8 to 20 ns to read an Int, even with 100,000 readers
   or 10 million items buffered. A large backlog's memory is freed as it drains. The table of handles
   stays as large as it has ever been.
 
@@ -80,13 +81,33 @@ These hold after any calls in any order:
 - A read moves its reader by one item, a rewind moves it to the mark, and a new handle starts where
   it was made. No call moves any other handle.
 - A failed fetch moves no reader and loses no item.
-- A release ends its handle. A call is refused exactly when a handle isn't live in that stream, and
-  then changes nothing.
+- A released handle is refused for ever, and no new handle equals one that's live or released.
+- A call is refused exactly when a handle isn't live in that stream, and then changes nothing. The
+  reason is `wrong_stream` if the handle has another stream's id, and otherwise `released`.
+- `pulled_count` is how many items the source has given, and `buffered_count` is how many the buffer
+  has. `handle_count` starts at one, and changes by one for each handle that's made or released.
+- `into_parts` returns the source as it stands, and the buffered items in order. The source carries
+  on where they end.
 
-The proofs are checked for streams of Int and Text. Those about the source are in proved.stet, and
-are checked for one that plays any list of Texts and may fail at any item. They cover calls that
-return. Indexes and sums are checked at run time.
+The proofs cover calls that return or fail, and rest on the claims of std's `Deque` and `IdMap`.
+They are checked for streams of Int and Text. Those about which items are read and pulled are in
+proved.stet, and are checked for a source that plays any list of Texts and may fail at any item.
 
-These are only tested, mostly by comparing the stream with a collected list: that a released handle
-never becomes live again (which rests on std's `IdMap`), the three counts, `into_parts`, and sources
-that use ports. Speed and the freeing of spare memory were measured by hand.
+## What's checked at run time
+
+Indexes and sums are, and so is that a peek's distance isn't negative. A check that fails panics.
+
+## What's only tested
+
+- **Memory** (tests/memory.tests). A drained backlog's memory is given back, steady backtracking
+  allocates nothing, and the last reader of an item doesn't copy it. It's proved that the buffer's
+  record of its peak size stays within 4,096 items or about four times what it holds, but not that
+  resetting that record frees anything.
+- **That calls return, and don't panic.** tests/model.tests compares the stream with a collected
+  list, over runs with failed fetches, released handles and another stream's handles.
+- **Other sources** (tests/sources.tests): those that use ports, never end, can't be copied or are
+  streams themselves.
+- **Use from another project** (test/importer.sh). The example above proves and runs there. Copying a
+  stream, changing its source or using a handle of another type doesn't compile.
+
+Speed was measured by hand.
