@@ -50,6 +50,32 @@ test "a source needn't be copyable, and nor does an item that's in a Frozen" {
   expect stream.next(other, print_ticket)?.number == 1
 }
 
+test "a source and its items can borrow, as an iterator over a text's words does" {
+  text = "let x = ".repeat(2)
+  var (stream, reader) = Stream<WordParts, Str>.new(text.words())
+  start = stream.mark(reader)
+  first = stream.next(reader, (edit words) => words.next())
+  expect stream.peek(reader, (edit words) => words.next(), 1) == "="
+  stream.rewind(reader, start)
+  expect stream.next(reader, (edit words) => words.next()) == "let" and first == "let"
+  expect stream.into_parts().1 == ["let", "x", "="]
+}
+
+unique type Cursor { row_count: Int = 0 } must finish
+
+fn next_row(edit cursor: Cursor) -> Int? {
+  cursor.row_count += 1
+  cursor.row_count
+}
+
+test "a source that must be finished is taken back to finish it" {
+  var (stream, reader) = Stream<Cursor, Int>.new(Cursor {})
+  row = stream.peek(reader, next_row, 1) catch _ { none }
+  (cursor, rows) = stream.into_parts()
+  Cursor { row_count } = take cursor
+  expect row == 2 and rows == [1, 2] and row_count == 2
+}
+
 type Letters { stream: Stream<Deque<Char>, Char>, reader: Reader<Deque<Char>, Char> }
 
 fn next_letter(edit letters: Deque<Char>) -> Char? { letters.pop_front() }
