@@ -123,3 +123,31 @@ test "an endless source needs only as much room as the gap between its readers" 
     expect stream.buffered_count() == gap
   }
 }
+
+// Generic code is checked against its bounds alone. So this only compiles while every call accepts
+// any source, even one that borrows or must be finished, and any item that can be copied.
+fn use_every_call<Source: Any, Item: Copy, E>(
+  take source: Source,
+  fetch: fn(edit Source) -> Item? fails E,
+) -> (Source, List<Item>) {
+  var (stream, reader) = Stream<Source, Item>.new(source)
+  {
+    start = stream.mark(reader)
+    _ = stream.next(reader, fetch)
+    _ = stream.peek(reader, fetch)
+    stream.rewind(reader, start)
+    stream.release(stream.fork(reader))
+    stream.release(stream.fork_at(start))
+    if stream.position(reader) == stream.mark_position(start) { stream.release_mark(start) }
+  } catch _ {
+    panic("the handles are live, and this fetch doesn't fail")
+  }
+
+  counts = (stream.pulled_count(), stream.buffered_count(), stream.handle_count())
+  if counts != (2, 2, 1) { panic("the counts are {counts}") }
+  stream.into_parts()
+}
+
+test "no call asks anything of a source's type, or more of an item's than that it can be copied" {
+  expect use_every_call(0, count_up) == (2, [1, 2])
+}
