@@ -62,8 +62,12 @@ speeds. Build it with `stet build demo/main.stet -o tmp/demo`, and run `tmp/demo
   same type different ids, and they refuse each other's handles with `Refusal.wrong_stream`. Streams
   that share an id can't tell their handles apart, so one may accept the other's or call it
   released.
-- **Items.** A peek returns a copy, and so does a read while another handle can reach the item. Put
-  an item in a `Frozen` if it's large or can't be copied.
+- **Sources.** A source can have any type. If it borrows, as `text.words()` does, the stream can't
+  outlive what's borrowed. If it must be finished, get it back with `into_parts`.
+- **Items.** A peek returns a copy, and so does a read while another handle can reach the item. An
+  item may be a borrow, such as a Str. Put one in a `Frozen` if it's large or can't be copied. That
+  doesn't work for one that has a cleanup or must be finished, so keep such an item in the source,
+  and return an id for it.
 - **Cost.** A call takes amortized constant time, plus the items that it pulls or drops, however many
   handles there are. bench/main.stet measures 8 to 20 ns to read an Int, even with 100,000 readers
   or 10 million items buffered. A large backlog's memory is freed as it drains. The table of handles
@@ -105,9 +109,10 @@ Indexes and sums are, and so is that a peek's distance isn't negative. A check t
   resetting that record frees anything.
 - **That calls return, and don't panic.** tests/model.tests compares the stream with a collected
   list, over runs with failed fetches, released handles and another stream's handles.
-- **Other sources** (tests/sources.tests): those that use ports, never end, can't be copied or are
-  streams themselves.
+- **Other sources** (tests/sources.tests): those that use ports, never end, borrow, can't be copied,
+  must be finished or are streams themselves.
 - **Use from another project** (test/importer.sh). The example above proves and runs there. Copying a
-  stream, changing its source or using a handle of another type doesn't compile.
+  stream, changing its source or the text that it borrows, or using a handle of another type doesn't
+  compile.
 
 Speed was measured by hand.

@@ -15,10 +15,10 @@ import ./internal/buffer { Buffer }
 pub type Distance = Int where it >= 0
 
 // A place in a stream that moves forward as it's read.
-pub type Reader<Source, Item> { handle: Handle }
+pub type Reader<Source: Any, Item> { handle: Handle }
 
 // A place in a stream that stays where it is, for readers to come back to.
-pub type Mark<Source, Item> { handle: Handle }
+pub type Mark<Source: Any, Item> { handle: Handle }
 
 // A stream numbers its handles in the order that it makes them. An IdMap never repeats an id, but
 // its claims don't say so, and it's the serial number that proves a released handle stays released.
@@ -41,7 +41,7 @@ Refusal is Shown {
 
 // Owns a source and the items that have been pulled from it. It's unique because a copy would pull
 // the same items a second time.
-pub unique type Stream<Source: Owned, Item: Owned + Copy> {
+pub unique type Stream<Source: Any, Item: Copy> {
   id: Int,
   pub readonly source: Source,
   // Whether `fetch` has returned none. Readers may still have buffered items to read.
@@ -100,7 +100,7 @@ pub fn Stream.new(
 }
 
 // Returns the reader's next item and moves past it, or returns none at the end.
-pub fn Stream.next<Source: Owned, Item: Owned + Copy, E>(
+pub fn Stream.next<Source: Any, Item: Copy, E>(
   edit self,
   reader: Reader<Source, Item>,
   fetch: fn(edit Source) -> Item? fails E,
@@ -123,7 +123,7 @@ pub fn Stream.next<Source: Owned, Item: Owned + Copy, E>(
 
 // Returns the item that `next` would return after `distance` other calls, or none if the source
 // ends before it. The reader doesn't move.
-pub fn Stream.peek<Source: Owned, Item: Owned + Copy, E>(
+pub fn Stream.peek<Source: Any, Item: Copy, E>(
   edit self,
   reader: Reader<Source, Item>,
   fetch: fn(edit Source) -> Item? fails E,
@@ -317,7 +317,7 @@ fn remove_entry(edit entries: IdMap<Entry>, id: Id<Entry>) -> Entry {
 
 // Pulls items until the one that's `distance` past `position` is in the buffer. Returns false if
 // the source ends first.
-internal fn Stream.fill<Source: Owned, Item: Owned + Copy, E>(
+internal fn Stream.fill<Source: Any, Item: Copy, E>(
   edit self,
   position: Int,
   distance: Distance,

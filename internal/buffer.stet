@@ -7,7 +7,7 @@
 // A buffer that has never been larger than this keeps its spare capacity, to save reallocating it.
 const small_size = 4096
 
-pub type Buffer<Item: Owned + Copy> {
+pub type Buffer<Item: Copy> {
   // The position of the first item.
   pub readonly start: Int,
   items: Deque<Item>,
@@ -114,7 +114,7 @@ fn Buffer.pop_first(edit self) -> Item {
 
 // A Deque never shrinks by itself, so one backlog would otherwise cost its memory for good. Each
 // item that this moves has been paid for by three that were dropped.
-fn shrink<Item: Owned>(edit items: Deque<Item>, edit holds: Deque<Int>) {
+fn shrink<Item>(edit items: Deque<Item>, edit holds: Deque<Int>) {
   items.shrink_to_fit()
   holds.shrink_to_fit()
 }

@@ -87,3 +87,9 @@ expect_error unmet-trait '_ = (copy stream).into_parts()'
 expect_error use-after-move '_ = stream.into_parts()'
 expect_error private-field 'stream.source += 1'
 expect_error private-field 'stream.is_exhausted = false'
+
+# A stream that borrows a text would otherwise read memory that has moved.
+expect_error borrow-conflict 'var text = "a b".repeat(2)
+  var (words, at) = Stream<WordParts, Str>.new(text.words())
+  text.add(" c")
+  _ = words.next(at, (edit parts) => parts.next())'
