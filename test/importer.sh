@@ -60,6 +60,25 @@ fn main() {
 }
 END
 
+expect_output 'b' 'a' <<'END'
+// This line has every loop proved to end, including the package's.
+must terminate
+
+import scope/forkstream { Stream }
+
+fn next_word(edit words: WordParts) -> Str? { words.next() }
+
+fn main() {
+  var (stream, reader) = Stream<WordParts, Str>.new("a b c".words())
+  start = stream.mark(reader)
+  Console.print(stream.peek(reader, next_word, 1) else "the end")
+  Console.print(stream.next(reader, next_word) else "the end")
+  stream.rewind(reader, start)
+  stream.release(stream.fork(stream.fork_at(start)))
+  stream.release_mark(start)
+}
+END
+
 # A program with the given line should be refused with the given error code.
 expect_error() {
   cat > src/main.stet <<END
