@@ -21,9 +21,12 @@ expect_output() {
 sed -n '/^```stet$/,/^```$/p' "$package/README.md" | grep -v '^```' |
   expect_output 'item 2' 'item 1' 'item 2' 'item 3' 'item 1' 'item 1'
 
-expect_output '2 2 2' 3 1 '2 3' 3 <<'END'
+expect_output '0 0' '2 2 2' 3 1 '2 3' 3 <<'END'
 // A user's program, with types that the package's own proofs never see. One stream is the source of
-// another, so its fetch can fail with a Refusal as well as with a failure of its own.
+// another, so its fetch can fail with a Refusal as well as with a failure of its own. It makes every
+// call that there is, so each loop that a user can reach has to be proved to end.
+must terminate
+
 import scope/forkstream { Reader, Stream }
 
 data Reading { label: Text, value: F64 }
@@ -46,6 +49,7 @@ fn main() {
   start = inner.mark(inner_reader)
   _ = inner.peek(inner_reader, sample, 1)
   inner.rewind(inner_reader, start)
+  Console.print("{inner.position(inner_reader)} {inner.mark_position(start)}")
   inner.release(inner.fork(inner.fork_at(start)))
   inner.release_mark(start)
   Console.print("{inner.pulled_count()} {inner.buffered_count()} {inner.handle_count()}")
@@ -61,7 +65,7 @@ fn main() {
 END
 
 expect_output 'b' 'a' <<'END'
-// This line has every loop proved to end, including the package's.
+// Its source and its items borrow.
 must terminate
 
 import scope/forkstream { Stream }
