@@ -72,9 +72,10 @@ pub fn Buffer.release(edit self, position: Int) {
   }
 
   @holds[position - @start] -= 1
-  while @holds[0] == 0 and @items.size > 0 {
-    decreases @items.size
 
+  // An importer can't prove that a `while` ends here, since that would take Buffer's claims.
+  for _ in 0..@items.size {
+    if @holds[0] > 0 { break }
     _ = @pop_first()
   }
 }
