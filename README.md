@@ -92,9 +92,10 @@ These hold after any calls in any order:
   has. `handle_count` starts at one, and changes by one for each handle that's made or released.
 - `into_parts` returns the source as it stands, and the buffered items in order. The source carries
   on where they end.
+- No call loops for ever, unless its `fetch` does.
 
-The proofs cover calls that return or fail, and rest on the claims of std's `Deque` and `IdMap`.
-They are checked for streams of Int and Text. Those about which items are read and pulled are in
+The proofs don't cover a call that panics, and rest on the claims of std's `Deque` and `IdMap`. They
+are checked for streams of Int and Text. Those about which items are read and pulled are in
 proved.stet, and are checked for a source that plays any list of Texts and may fail at any item.
 
 ## What's checked at run time
@@ -107,12 +108,12 @@ Indexes and sums are, and so is that a peek's distance isn't negative. A check t
   allocates nothing, and the last reader of an item doesn't copy it. It's proved that the buffer's
   record of its peak size stays within 4,096 items or about four times what it holds, but not that
   resetting that record frees anything.
-- **That calls return, and don't panic.** tests/model.tests compares the stream with a collected
+- **That calls don't panic.** tests/model.tests compares the stream with a collected
   list, over runs with failed fetches, released handles and another stream's handles.
 - **Other sources** (tests/sources.tests): those that use ports, never end, borrow, can't be copied,
   must be finished or are streams themselves.
-- **Use from another project** (test/importer.sh). The example above proves and runs there. Copying a
-  stream, changing its source or the text that it borrows, or using a handle of another type doesn't
-  compile.
+- **Use from another project** (test/importer.sh). The example above proves and runs there, and so
+  do programs that say `must terminate`. Copying a stream, changing its source or the text that it
+  borrows, or using a handle of another type doesn't compile.
 
 Speed was measured by hand.

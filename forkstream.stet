@@ -8,6 +8,9 @@
 
 pub module
 
+// No call hangs, unless its `fetch` does.
+must terminate
+
 import idmap { Id, IdMap }
 import ./internal/buffer { Buffer }
 
