@@ -116,4 +116,4 @@ Indexes and sums are, and so is that a peek's distance isn't negative. A check t
   do programs that say `must terminate`. Copying a stream, changing its source or the text that it
   borrows, or using a handle of another type doesn't compile.
 
-Speed was measured by hand.
+Speed was measured by hand. One test checks that backtracking isn't slowed by a large backlog.

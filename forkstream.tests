@@ -144,6 +144,21 @@ test "rewinding to a later mark moves a reader forward, and drops what it skips"
   expect stream.buffered_count() == 0 and stream.next(behind, play) == "c"
 }
 
+// This runs out of time if a rewind or a release looks at the items that it keeps.
+test "backtracking is quick, however large a backlog is being held" {
+  size = 200_000
+  var (stream, reader) = Stream<Int, Int>.new(0)
+  _ = stream.mark(reader)
+  expect stream.peek(reader, (edit _source) => some(0), size - 1) == 0
+  for _ in 0..size {
+    mark = stream.mark(reader)
+    stream.rewind(reader, mark)
+    stream.release_mark(mark)
+  }
+
+  expect stream.buffered_count() == size
+}
+
 test "a mark outlives the reader that made it" {
   var (stream, reader) = stream_of("a b")
   mark = stream.mark(reader)
