@@ -87,6 +87,7 @@ pub fn Stream.new(
 ) -> (Stream<Source, Item>, Reader<Source, Item>) {
   claim result.0.place(result.1.handle) == 0 and result.0.handle_count() == 1
   claim result.0.buffer.limit() == 0 and not result.0.is_exhausted
+  claim result.0.id == id
 
   var entries = IdMap<Entry>.new()
   handle = Handle { stream_id: id, id: entries.add(Entry { position: 0, serial: 0 }), serial: 0 }
