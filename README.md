@@ -84,7 +84,7 @@ These hold after any calls in any order:
 - The buffer has every pulled item from the earliest live reader or mark onward, and no others.
 - A read moves its reader by one item, a rewind moves it to the mark, and a new handle starts where
   it was made. No call moves any other handle.
-- A failed fetch moves no reader and loses no item.
+- A failed fetch fails the call at once, with no second try. It moves no reader and loses no item.
 - A released handle is refused for ever, and no new handle equals one that's live or released.
 - A call is refused exactly when a handle isn't live in that stream, and then changes nothing. The
   reason is `wrong_stream` if the handle has another stream's id, and otherwise `released`.

@@ -4,13 +4,17 @@
 // a source that plays any list, counts what it's asked, and may fail at any item.
 import ./forkstream { Distance, Mark, Reader, Refusal, Stream }
 
-// `at` counts the items that have been pulled, and `end_count` the times that it has said it's
-// exhausted.
-pub data Tape { items: List<Text>, at: Size = 0, end_count: Int = 0 }
+// `at` counts the items that have been pulled, `end_count` the times that it has said it's
+// exhausted, and `jam_count` the times that it has failed.
+pub data Tape { items: List<Text>, at: Size = 0, end_count: Int = 0, jam_count: Int = 0 }
 pub data Jammed {}
 
 fn play(edit tape: Tape, jams_at: Int?) -> Text? {
-  if jams_at == tape.at { fail Jammed {} }
+  if jams_at == tape.at {
+    tape.jam_count += 1
+    fail Jammed {}
+  }
+
   if tape.at >= tape.items.size {
     tape.end_count += 1
     return none
@@ -58,7 +62,13 @@ pub fn Run.next(edit self, reader: Reader<Tape, Text>, jams_at: Int?) -> Text? {
 
   claim @stream.source.items == before.items
   claim (fails Refusal(_)) == (place is none)
-  claim if fails Jammed(_) { jams_at == place and @stream.source == before }
+  claim @stream.source.jam_count == before.jam_count + Int(fails Jammed(_))
+  claim if fails Jammed(_) {
+    jams_at == place
+      and @stream.source.at == before.at
+      and @stream.source.end_count == before.end_count
+  }
+
   claim if succeeds and place is some(index) {
     is_item(result, before.items, index) and is_played_to(@stream.source, before, index)
   }
@@ -78,6 +88,7 @@ pub fn Run.peek(edit self, reader: Reader<Tape, Text>, distance: Distance, jams_
 
   claim @stream.source.items == before.items
   claim (fails Refusal(_)) == (place is none)
+  claim @stream.source.jam_count == before.jam_count + Int(fails Jammed(_))
   claim if fails Jammed(_) and place is some(position) {
     jams_at == @stream.source.at and before.at <= @stream.source.at <= position + distance
   }
