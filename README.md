@@ -61,7 +61,10 @@ speeds. Build it with `stet build demo/main.stet -o tmp/demo`, and run `tmp/demo
 - **Several streams.** A handle from a stream of another type doesn't compile. Give streams of the
   same type different ids, and they refuse each other's handles with `Refusal.wrong_stream`. Streams
   that share an id can't tell their handles apart, so one may accept the other's or call it
-  released.
+  released. That goes for any two that weren't given an id.
+- **A stream as a source.** If `fetch` reads another stream and is refused, your call fails with
+  that `Refusal`, though your own handle is live and items may have been pulled. To tell the two
+  apart, have `fetch` catch it and fail with a type of your own.
 - **Sources.** A source can have any type. If it borrows, as `text.words()` does, the stream can't
   outlive what's borrowed. If it must be finished, get it back with `into_parts`.
 - **Items.** A peek returns a copy, and so does a read while another handle can reach the item. An
@@ -86,8 +89,9 @@ These hold after any calls in any order:
   it was made. No call moves any other handle.
 - A failed fetch fails the call at once, with no second try. It moves no reader and loses no item.
 - A released handle is refused for ever, and no new handle equals one that's live or released.
-- A call is refused exactly when a handle isn't live in that stream, and then changes nothing. The
-  reason is `wrong_stream` if the handle has another stream's id, and otherwise `released`.
+- A stream refuses a call exactly when a handle isn't live in it, and then changes nothing. The
+  reason is `wrong_stream` if the handle has another stream's id, and otherwise `released`. This
+  doesn't cover a `Refusal` that comes from `fetch`, or a handle from a stream with the same id.
 - `pulled_count` is how many items the source has given, and `buffered_count` is how many the buffer
   has. `handle_count` starts at one, and changes by one for each handle that's made or released.
 - `into_parts` returns the source as it stands, and the buffered items in order. The source carries

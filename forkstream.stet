@@ -30,7 +30,8 @@ type Handle { stream_id: Int, id: Id<Entry>, serial: Int }
 // What a stream keeps for a live handle.
 type Entry { position: Int, serial: Int }
 
-// Why a call refused a reader or a mark. A call that's refused changes nothing.
+// Why a call refused a reader or a mark. A call that's refused changes nothing. But a `fetch` that
+// reads another stream can fail with one of these too, which is passed on like any failed fetch.
 pub type Refusal = released | wrong_stream
 
 Refusal is Shown {

@@ -108,6 +108,20 @@ test "an inner stream's refusal is a failed fetch, and leaves the outer reader l
   expect runs.position(run_reader) == 0 and not runs.is_exhausted
 }
 
+// Reads a run, and then releases the reader that the next run would need.
+fn last_run(edit letters: Letters) -> Text? {
+  run = next_run(edit letters)
+  letters.stream.release(letters.reader)
+  run
+}
+
+test "an inner stream's refusal keeps what was pulled before it" {
+  (stream, reader) = Stream<Deque<Char>, Char>.new(Deque.of("ab".char_list()))
+  var (runs, run_reader) = Stream<Letters, Text>.new(Letters { stream, reader })
+  expect runs.peek(run_reader, last_run, 1) fails :released
+  expect runs.buffered_count() == 1 and runs.next(run_reader, last_run) == "a"
+}
+
 fn count_up(edit count: Int) -> Int? {
   count += 1
   count
