@@ -247,7 +247,7 @@ pub fn Stream.pulled_count(self) -> Int {
 pub fn Stream.buffered_count(self) -> Size {
   // They're all the pulled items that a live handle can reach, and no others.
   claim every entry in @entries.values { @pulled() - result <= entry.position <= @pulled() } by {
-    prove @buffer.holds_at(entry.position) > 0
+    proof entry_is_counted(@entries, entry)
   }
 
   claim result == 0 or @entries.values.any(entry => entry.position == @pulled() - result)
@@ -357,6 +357,10 @@ internal fn Stream.fill<Source: Any, Item: Copy, E>(
 
 spec fn count_at(entries: IdMap<Entry>, at: Int) -> Int {
   entries.values.count(entry => entry.position == at)
+}
+
+proof fn entry_is_counted(entries: IdMap<Entry>, entry: Entry) {
+  claim if entries.values.has(entry) { count_at(entries, entry.position) > 0 }
 }
 
 // A handle's position, or none if the stream should refuse it.
