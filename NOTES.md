@@ -3,9 +3,18 @@
 ## Open questions about the spec
 - The spec doesn't say whether fetching can fail. Here it can. The failure goes to the caller and
   doesn't count as the end, so the next call that needs the item asks for it again.
-- It doesn't mention handles from another stream. They are refused only if the streams have different
-  types, or the user gave them different ids. Making ids up would take a port that every user would
+- Should a failed fetch be told apart from a refusal? If `fetch` reads another stream and is refused,
+  that `Refusal` reaches the caller, whose own handle is live and still has to be released. Wrapping
+  every failure of `fetch` would settle it, but callers could no longer catch their own types.
+- Should `id` be required? The spec doesn't mention handles from another stream. They are refused
+  only if the streams have different types or ids, and the id defaults to 0. Otherwise a mixed-up
+  handle can read, move or release one of this stream's own, even a mark, with no error. Requiring an
+  id would change every call of `new`, and making one up would take a port that every user would
   have to grant.
+- Does "holds memory until released" cover spare room? Here it's about items. The table of handles
+  keeps about 30 bytes for each that was ever live at once. A buffer that has never had more than
+  4,096 items keeps its room too, which is 16 MB for arrays of 4 KB. Freeing the first would take
+  another kind of table, such as a hash map, and the second would make backtracking allocate.
 
 ## Rules that must always hold
 1. Every reader sees the items that it would see in a fully collected list, however reads, forks and
@@ -16,7 +25,8 @@
    reach, and all that somebody can.
 5. A released handle is refused for ever, and using it changes nothing.
 6. A failed fetch loses no item and moves no reader.
-7. A large backlog's memory is given back as it drains.
+7. The memory of a backlog of over 4,096 items is given back as it drains.
+8. A source can have any type, and an item any type that can be copied.
 
 ## Other rules
 - Releasing a handle twice is refused, like any other use of a released one.
@@ -24,5 +34,3 @@
   dropped. To keep them, call `into_parts` instead.
 - A reader that reads past the end stays at the end.
 - If `rewind` could refuse both of its handles, it gives the reader's reason.
-- If `fetch` reads another stream and is refused, that `Refusal` reaches the caller like any failed
-  fetch. It isn't about the caller's own handle, and what was pulled before it stays buffered.

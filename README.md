@@ -73,8 +73,8 @@ speeds. Build it with `stet build demo/main.stet -o tmp/demo`, and run `tmp/demo
   and return an id for it.
 - **Cost.** A call takes amortized constant time, plus the items that it pulls or drops, however many
   handles there are. bench/main.stet measures 8 to 20 ns to read an Int, even with 100,000 readers
-  or 10 million items buffered. A large backlog's memory is freed as it drains. The table of handles
-  stays as large as it has ever been.
+  or 10 million items buffered. A backlog of over 4,096 items has its memory freed as it drains. The
+  table of handles stays as large as it has ever been.
 
 ## What's proved
 
