@@ -3,13 +3,14 @@
 ## Open questions about the spec
 - The spec doesn't say whether fetching can fail. Here it can. The failure goes to the caller and
   doesn't count as the end, so the next call that needs the item asks for it again.
-- Should a failed fetch be told apart from a refusal? If `fetch` reads another stream and is refused,
-  that `Refusal` reaches the caller, whose own handle is live and still has to be released. Wrapping
-  every failure of `fetch` would settle it, but callers could no longer catch their own types.
+- Should a failed fetch be told apart from a refusal? If `fetch` reads another stream and is
+  refused, that `Refusal` reaches the caller, whose own handle is live and still has to be released.
+  Wrapping every failure of `fetch` would settle it, but callers could no longer catch their own
+  types.
 - Should `id` be required? The spec doesn't mention handles from another stream. They are refused
   only if the streams have different types or ids, and the id defaults to 0. Otherwise a mixed-up
-  handle can read, move or release one of this stream's own, even a mark, with no error. Requiring an
-  id would change every call of `new`, and making one up would take a port that every user would
+  handle can read, move or release one of this stream's own, even a mark, with no error. Requiring
+  an id would change every call of `new`, and making one up would take a port that every user would
   have to grant.
 - Does "holds memory until released" cover spare room? Here it's about items. The table of handles
   keeps about 30 bytes for each that was ever live at once. A buffer that has never had more than

@@ -71,10 +71,10 @@ speeds. Build it with `stet build demo/main.stet -o tmp/demo`, and run `tmp/demo
   item may be a borrow, such as a Str. Put one in a `Frozen` if it's large or can't be copied. That
   doesn't work for one that has a cleanup or must be finished, so keep such an item in the source,
   and return an id for it.
-- **Cost.** A call takes amortized constant time, plus the items that it pulls or drops, however many
-  handles there are. bench/main.stet measures 8 to 20 ns to read an Int, even with 100,000 readers
-  or 10 million items buffered. A backlog of over 4,096 items has its memory freed as it drains. The
-  table of handles stays as large as it has ever been.
+- **Cost.** A call takes amortized constant time, plus the items that it pulls or drops, however
+  many handles there are. bench/main.stet measures 8 to 20 ns to read an Int, even with 100,000
+  readers or 10 million items buffered. A backlog of over 4,096 items has its memory freed as it
+  drains. The table of handles stays as large as it has ever been.
 
 ## What's proved
 
@@ -112,8 +112,8 @@ Indexes and sums are, and so is that a peek's distance isn't negative. A check t
   allocates nothing, and the last reader of an item doesn't copy it. It's proved that the buffer's
   record of its peak size stays within 4,096 items or about four times what it holds, but not that
   resetting that record frees anything.
-- **That calls don't panic.** tests/model.tests compares the stream with a collected
-  list, over runs with failed fetches, released handles and another stream's handles.
+- **That calls don't panic.** tests/model.tests compares the stream with a collected list, over runs
+  with failed fetches, released handles and another stream's handles.
 - **Other sources** (tests/sources.tests): those that use ports, never end, borrow, can't be copied,
   must be finished or are streams themselves.
 - **Use from another project** (test/importer.sh). The example above proves and runs there, and so
