@@ -89,7 +89,7 @@ expect_error() {
 import scope/forkstream { Stream }
 
 fn main() {
-  var (stream, reader) = Stream<Int, Int>.new(0)
+  var (stream, reader) = Stream<Int, Int>.new(0, id: 1)
   $2
   Console.print("{stream.position(reader)}")
 }
@@ -100,6 +100,18 @@ END
     exit 1
   fi
 }
+
+# A stream without an id, which couldn't tell another stream's handles from its own. With an id, the
+# same call compiles and runs.
+expect_error arg-count '_ = Stream<Int, Int>.new(0)'
+expect_output 0 <<'END'
+import scope/forkstream { Stream }
+
+fn main() {
+  (stream, reader) = Stream<Int, Int>.new(0, id: 1)
+  Console.print("{stream.position(reader)}")
+}
+END
 
 # A handle from a stream of another type, and a mark in place of a reader.
 expect_error type-mismatch 'stream.release(Stream<Int, Text>.new(0).1)'
