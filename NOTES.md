@@ -7,11 +7,6 @@
   refused, that `Refusal` reaches the caller, whose own handle is live and still has to be released.
   Wrapping every failure of `fetch` would settle it, but callers could no longer catch their own
   types.
-- Should `id` be required? The spec doesn't mention handles from another stream. They are refused
-  only if the streams have different types or ids, and the id defaults to 0. Otherwise a mixed-up
-  handle can read, move or release one of this stream's own, even a mark, with no error. Requiring
-  an id would change every call of `new`, and making one up would take a port that every user would
-  have to grant.
 - Does "holds memory until released" cover spare room? Here it's about items. The table of handles
   keeps about 30 bytes for each that was ever live at once. A buffer that has never had more than
   4,096 items keeps its room too, which is 16 MB for arrays of 4 KB. Freeing the first would take
@@ -28,6 +23,9 @@
 6. A failed fetch loses no item and moves no reader.
 7. The memory of a backlog of over 4,096 items is given back as it drains.
 8. A source can have any type, and an item any type that can be copied.
+9. No stream can be made without its user choosing an id.
+10. A handle from a stream with another id is always refused, and never reads, moves or releases
+    anything.
 
 ## Other rules
 - Releasing a handle twice is refused, like any other use of a released one.

@@ -17,8 +17,8 @@ fn fetch(edit count: Int) -> Text? {
 }
 
 fn main() {
-  // The types are the source's and the items'.
-  var (stream, reader) = Stream<Int, Text>.new(0)
+  // The types are the source's and the items'. Give each stream its own id.
+  var (stream, reader) = Stream<Int, Text>.new(0, id: 1)
   Console.print(stream.peek(reader, fetch, 1) else "the end")  // item 2
 
   start = stream.mark(reader)
@@ -40,7 +40,7 @@ speeds. Build it with `stet build demo/main.stet -o tmp/demo`, and run `tmp/demo
 
 | Call | What it does |
 |-|-|
-| `Stream.new(source, id = 0)` | Returns a stream and its first reader. |
+| `Stream.new(source, id)` | Returns a stream and its first reader. The id can be any Int. |
 | `next(reader, fetch)` | Returns the next item and moves past it, or returns none at the end. |
 | `peek(reader, fetch, distance = 0)` | Returns the item that's `distance` past the next one, or none, without moving. |
 | `fork(reader)`, `fork_at(mark)` | Returns a new reader at that place. |
@@ -61,7 +61,7 @@ speeds. Build it with `stet build demo/main.stet -o tmp/demo`, and run `tmp/demo
 - **Several streams.** A handle from a stream of another type doesn't compile. Give streams of the
   same type different ids, and they refuse each other's handles with `Refusal.wrong_stream`. Streams
   that share an id can't tell their handles apart, so one may accept the other's or call it
-  released. That goes for any two that weren't given an id.
+  released.
 - **A stream as a source.** If `fetch` reads another stream and is refused, your call fails with
   that `Refusal`, though your own handle is live and items may have been pulled. To tell the two
   apart, have `fetch` catch it and fail with a type of your own.

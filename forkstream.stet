@@ -80,12 +80,9 @@ pub unique type Stream<Source: Any, Item: Copy> {
 
 // Returns a stream and its first reader. Nothing is pulled yet.
 //
-// If you have several streams of one type, give each its own id, and they'll refuse each other's
-// handles. Without one they can't, since telling them apart would take a port such as Random.
-pub fn Stream.new(
-  take source: Source,
-  id: Int = 0,
-) -> (Stream<Source, Item>, Reader<Source, Item>) {
+// Give each stream of one type its own id, which can be any Int, and they'll refuse each other's
+// handles. Streams that share an id can't tell their handles apart.
+pub fn Stream.new(take source: Source, id: Int) -> (Stream<Source, Item>, Reader<Source, Item>) {
   claim result.0.place(result.1.handle) == 0 and result.0.handle_count() == 1
   claim result.0.buffer.limit() == 0 and not result.0.is_exhausted
   claim result.0.id == id

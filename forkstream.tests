@@ -15,7 +15,7 @@ fn play(edit tape: Tape) -> Text? {
 }
 
 fn stream_of(words: Str, jams_at: Size? = none) -> (Stream<Tape, Text>, Reader<Tape, Text>) {
-  Stream.new(Tape { items: words.words().map(word => Text(word)), jams_at })
+  Stream.new(Tape { items: words.words().map(word => Text(word)), jams_at }, id: 1)
 }
 
 test "items are pulled one at a time, and aren't kept once they're read" {
@@ -64,7 +64,7 @@ test "a failed fetch keeps what was pulled before it, and is tried again" {
 }
 
 test "an item that is itself none isn't taken for the end" {
-  var (stream, reader) = Stream<List<Int?>, Int?>.new([some(1), none])
+  var (stream, reader) = Stream<List<Int?>, Int?>.new([some(1), none], id: 1)
   expect stream.next(reader, (edit items) => items.pop()) is some(none)
   expect stream.next(reader, (edit items) => items.pop()) is some(some(1))
   expect stream.next(reader, (edit items) => items.pop()) is none
@@ -147,7 +147,7 @@ test "rewinding to a later mark moves a reader forward, and drops what it skips"
 // This runs out of time if a rewind or a release looks at the items that it keeps.
 test "backtracking is quick, however large a backlog is being held" {
   size = 200_000
-  var (stream, reader) = Stream<Int, Int>.new(0)
+  var (stream, reader) = Stream<Int, Int>.new(0, id: 1)
   _ = stream.mark(reader)
   expect stream.peek(reader, (edit _source) => some(0), size - 1) == 0
   for _ in 0..size {

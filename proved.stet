@@ -48,11 +48,11 @@ spec fn is_item(answer: Text?, items: [Text], index: Int) -> Bool {
   if 0 <= index < items.size { answer == items[index] } else { answer is none }
 }
 
-pub fn Run.new(take items: List<Text>) -> (Run, Reader<Tape, Text>) {
+pub fn Run.new(take items: List<Text>, id: Int) -> (Run, Reader<Tape, Text>) {
   claim result.0.stream.source == Tape { items: old items }
   claim result.0.stream.reader_place(result.1) == 0
 
-  (stream, reader) = Stream<Tape, Text>.new(Tape { items })
+  (stream, reader) = Stream<Tape, Text>.new(Tape { items }, id)
   (Run { stream }, reader)
 }
 

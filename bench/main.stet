@@ -13,7 +13,7 @@ fn count_up(edit count: Int) -> Int? {
 
 // The readers take turns to read a burst of items. Returns the sum of all that they read.
 fn read_in_turns(reader_count: Int, burst: Int, round_count: Int) -> Int {
-  var (stream, first) = Numbers.new(0)
+  var (stream, first) = Numbers.new(0, id: 1)
   readers = [first] + List.filled_by(reader_count - 1, _ => stream.fork(first))
   var total = 0
   for _ in 0..round_count {
@@ -29,7 +29,7 @@ fn read_in_turns(reader_count: Int, burst: Int, round_count: Int) -> Int {
 
 // Reads each item twice, with a new mark for each.
 fn backtrack() -> Int {
-  var (stream, reader) = Numbers.new(0)
+  var (stream, reader) = Numbers.new(0, id: 1)
   var total = 0
   loop {
     mark = stream.mark(reader)

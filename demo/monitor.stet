@@ -11,7 +11,7 @@ type Sensor = Deque<Int>
 fn sample(edit sensor: Sensor) -> Int? { sensor.pop_front() }
 
 pub fn watch(take readings: List<Int>) {
-  var (stream, spikes) = Stream<Sensor, Int>.new(Deque.of(readings))
+  var (stream, spikes) = Stream<Sensor, Int>.new(Deque.of(readings), id: 1)
   means = stream.fork(spikes)
   while stream.next(spikes, sample) is some(reading) {
     if reading > spike_threshold { Console.print("spike of {reading}") }

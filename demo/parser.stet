@@ -47,7 +47,10 @@ fn Parser.statement(edit self) -> Text? {
 }
 
 pub fn describe(line: Str) -> Text {
-  (stream, reader) = Stream<Words, Text>.new(Deque.of(line.words().map(word => Text(word))))
+  words = Deque.of(line.words().map(word => Text(word)))
+
+  // Every line can have the same id, since no handle outlives this call.
+  (stream, reader) = Stream<Words, Text>.new(words, id: 1)
   var parser = Parser { stream, reader }
   parser.statement() else "not a statement"
 }

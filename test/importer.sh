@@ -45,7 +45,7 @@ fn next_label(edit readings: Readings) -> Text? {
 }
 
 fn main() {
-  var (inner, inner_reader) = Stream<List<F64>, Reading>.new([3.0, 2.0, 1.0])
+  var (inner, inner_reader) = Stream<List<F64>, Reading>.new([3.0, 2.0, 1.0], id: 1)
   start = inner.mark(inner_reader)
   _ = inner.peek(inner_reader, sample, 1)
   inner.rewind(inner_reader, start)
@@ -55,7 +55,7 @@ fn main() {
   Console.print("{inner.pulled_count()} {inner.buffered_count()} {inner.handle_count()}")
 
   var (labels, reader) =
-    Stream<Readings, Text>.new(Readings { stream: inner, reader: inner_reader })
+    Stream<Readings, Text>.new(Readings { stream: inner, reader: inner_reader }, id: 2)
   Console.print(labels.peek(reader, next_label, 2) else "the end")
   Console.print(labels.next(reader, next_label) else "the end")
   (readings, unread) = labels.into_parts()
@@ -73,7 +73,7 @@ import scope/forkstream { Stream }
 fn next_word(edit words: WordParts) -> Str? { words.next() }
 
 fn main() {
-  var (stream, reader) = Stream<WordParts, Str>.new("a b c".words())
+  var (stream, reader) = Stream<WordParts, Str>.new("a b c".words(), id: 1)
   start = stream.mark(reader)
   Console.print(stream.peek(reader, next_word, 1) else "the end")
   Console.print(stream.next(reader, next_word) else "the end")
@@ -114,7 +114,7 @@ fn main() {
 END
 
 # A handle from a stream of another type, and a mark in place of a reader.
-expect_error type-mismatch 'stream.release(Stream<Int, Text>.new(0).1)'
+expect_error type-mismatch 'stream.release(Stream<Int, Text>.new(0, id: 1).1)'
 expect_error type-mismatch 'stream.release(stream.mark(reader))'
 
 # Each of these would let an item be pulled twice or skipped, or an exhausted source be asked again.
@@ -125,6 +125,6 @@ expect_error private-field 'stream.is_exhausted = false'
 
 # A stream that borrows a text would otherwise read memory that has moved.
 expect_error borrow-conflict 'var text = "a b".repeat(2)
-  var (words, at) = Stream<WordParts, Str>.new(text.words())
+  var (words, at) = Stream<WordParts, Str>.new(text.words(), id: 1)
   text.add(" c")
   _ = words.next(at, (edit parts) => parts.next())'

@@ -15,7 +15,7 @@ type Drain = read_on | rewind | release
 
 // Returns a stream that has buffered `size` items, and now holds only the last `left` of them.
 fn drained(size: Int, left: Int, drain: Drain) -> Numbers {
-  var (stream, ahead) = Numbers.new(0)
+  var (stream, ahead) = Numbers.new(0, id: 1)
   behind = stream.fork(ahead)
   for _ in 0..size - left { _ = stream.next(ahead, count_up) }
   mark = stream.mark(ahead)
@@ -61,7 +61,7 @@ fn read_twice(edit stream: Numbers, reader: Reader<Int, Int>, size: Int) {
 }
 
 test "steady backtracking reuses the memory of its items and its released handles" {
-  var (stream, reader) = Numbers.new(0)
+  var (stream, reader) = Numbers.new(0, id: 1)
   read_twice(edit stream, reader, 100)
   expect sim.bytes_allocated(() => for _ in 0..1000 { read_twice(edit stream, reader, 100) }) == 0
 }
@@ -70,7 +70,7 @@ fn next_page(edit pages: List<Text>) -> Text? { pages.pop() }
 
 test "only a read that leaves its item for another handle copies it" {
   page_size = 100_000
-  var (stream, first) = Stream<List<Text>, Text>.new(["x".repeat(page_size)])
+  var (stream, first) = Stream<List<Text>, Text>.new(["x".repeat(page_size)], id: 1)
   last = stream.fork(first)
   expect sim.bytes_allocated(() => { _ = stream.next(first, next_page) }) >= page_size
   expect sim.bytes_allocated(() => { _ = stream.next(last, next_page) }) == 0

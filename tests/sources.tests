@@ -25,7 +25,7 @@ FakeSensor is Sensor {
 }
 
 test "a fetch can wait on a port, and time out" with Sensor = FakeSensor {} {
-  var (stream, reader) = Stream<(), Int>.new(())
+  var (stream, reader) = Stream<(), Int>.new((), id: 1)
   other = stream.fork(reader)
   expect stream.next(reader, sample) == 1
 
@@ -44,7 +44,7 @@ fn print_ticket(edit printer: Printer) -> Frozen<Ticket>? {
 }
 
 test "a source needn't be copyable, and nor does an item that's in a Frozen" {
-  var (stream, reader) = Stream<Printer, Frozen<Ticket>>.new(Printer {})
+  var (stream, reader) = Stream<Printer, Frozen<Ticket>>.new(Printer {}, id: 1)
   other = stream.fork(reader)
   expect stream.next(reader, print_ticket)?.number == 1
   expect stream.next(other, print_ticket)?.number == 1
@@ -52,7 +52,7 @@ test "a source needn't be copyable, and nor does an item that's in a Frozen" {
 
 test "a source and its items can borrow, as an iterator over a text's words does" {
   text = "let x = ".repeat(2)
-  var (stream, reader) = Stream<WordParts, Str>.new(text.words())
+  var (stream, reader) = Stream<WordParts, Str>.new(text.words(), id: 1)
   start = stream.mark(reader)
   first = stream.next(reader, (edit words) => words.next())
   expect stream.peek(reader, (edit words) => words.next(), 1) == "="
@@ -69,7 +69,7 @@ fn next_row(edit cursor: Cursor) -> Int? {
 }
 
 test "a source that must be finished is taken back to finish it" {
-  var (stream, reader) = Stream<Cursor, Int>.new(Cursor {})
+  var (stream, reader) = Stream<Cursor, Int>.new(Cursor {}, id: 1)
   row = stream.peek(reader, next_row, 1) catch _ { none }
   (cursor, rows) = stream.into_parts()
   Cursor { row_count } = take cursor
@@ -93,17 +93,17 @@ fn next_run(edit letters: Letters) -> Text? {
 }
 
 test "one stream can be the source of another, as a lexer's is for a parser" {
-  (stream, reader) = Stream<Deque<Char>, Char>.new(Deque.of("aabccc".char_list()))
-  var (runs, run_reader) = Stream<Letters, Text>.new(Letters { stream, reader })
+  (stream, reader) = Stream<Deque<Char>, Char>.new(Deque.of("aabccc".char_list()), id: 1)
+  var (runs, run_reader) = Stream<Letters, Text>.new(Letters { stream, reader }, id: 2)
   expect runs.peek(run_reader, next_run, 2) == "ccc"
   for run in ["aa", "b", "ccc"] { expect runs.next(run_reader, next_run) == run }
   expect runs.next(run_reader, next_run) is none
 }
 
 test "an inner stream's refusal is a failed fetch, and leaves the outer reader live" {
-  var (stream, reader) = Stream<Deque<Char>, Char>.new(Deque.of("ab".char_list()))
+  var (stream, reader) = Stream<Deque<Char>, Char>.new(Deque.of("ab".char_list()), id: 1)
   stream.release(reader)
-  var (runs, run_reader) = Stream<Letters, Text>.new(Letters { stream, reader })
+  var (runs, run_reader) = Stream<Letters, Text>.new(Letters { stream, reader }, id: 2)
   expect runs.next(run_reader, next_run) fails :released
   expect runs.position(run_reader) == 0 and not runs.is_exhausted
 }
@@ -116,8 +116,8 @@ fn last_run(edit letters: Letters) -> Text? {
 }
 
 test "an inner stream's refusal keeps what was pulled before it" {
-  (stream, reader) = Stream<Deque<Char>, Char>.new(Deque.of("ab".char_list()))
-  var (runs, run_reader) = Stream<Letters, Text>.new(Letters { stream, reader })
+  (stream, reader) = Stream<Deque<Char>, Char>.new(Deque.of("ab".char_list()), id: 1)
+  var (runs, run_reader) = Stream<Letters, Text>.new(Letters { stream, reader }, id: 2)
   expect runs.peek(run_reader, last_run, 1) fails :released
   expect runs.buffered_count() == 1 and runs.next(run_reader, last_run) == "a"
 }
@@ -129,7 +129,7 @@ fn count_up(edit count: Int) -> Int? {
 
 test "an endless source needs only as much room as the gap between its readers" {
   gap = 100
-  var (stream, ahead) = Stream<Int, Int>.new(0)
+  var (stream, ahead) = Stream<Int, Int>.new(0, id: 1)
   behind = stream.fork(ahead)
   for _ in 0..gap { _ = stream.next(ahead, count_up) }
   for number in 1..=100_000 {
@@ -144,7 +144,7 @@ fn use_every_call<Source: Any, Item: Copy, E>(
   take source: Source,
   fetch: fn(edit Source) -> Item? fails E,
 ) -> (Source, List<Item>) {
-  var (stream, reader) = Stream<Source, Item>.new(source)
+  var (stream, reader) = Stream<Source, Item>.new(source, id: 1)
   {
     start = stream.mark(reader)
     _ = stream.next(reader, fetch)
