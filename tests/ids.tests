@@ -1,0 +1,86 @@
+// Gives one stream the handles of another.
+import forkstream { Mark, Reader, Stream }
+
+type Numbers = Stream<Int, Int>
+
+fn count_up(edit count: Int) -> Int? {
+  count += 1
+  count
+}
+
+test "a read with another stream's fork pulls nothing, and moves no mark" {
+  var (a, a_reader) = Numbers.new(0, id: 1)
+  var (b, b_reader) = Numbers.new(100, id: 2)
+  fork = a.fork(a_reader)
+  mark = b.mark(b_reader)
+  expect b.next(fork, count_up) fails :wrong_stream
+  expect b.pulled_count() == 0 and b.mark_position(mark) == 0
+  b.rewind(b_reader, mark)
+  expect b.next(b_reader, count_up) == 101
+}
+
+test "releasing another stream's fork releases nothing in either" {
+  var (a, a_reader) = Numbers.new(0, id: 1)
+  var (b, b_reader) = Numbers.new(100, id: 2)
+  fork = a.fork(a_reader)
+  _ = b.mark(b_reader)
+  expect b.release(fork) fails :wrong_stream
+  expect a.handle_count() == 2 and b.handle_count() == 2
+  expect a.next(fork, count_up) == 1
+}
+
+test "only its own stream calls a fork released" {
+  var (a, a_reader) = Numbers.new(0, id: 1)
+  var (b, _) = Numbers.new(100, id: 2)
+  fork = a.fork(a_reader)
+  a.release(fork)
+  expect a.next(fork, count_up) fails :released
+  expect b.next(fork, count_up) fails :wrong_stream
+}
+
+// A new stream with its reader marked. The handles of two of these differ only in their stream.
+type Marked { stream: Numbers, reader: Reader<Int, Int>, mark: Mark<Int, Int> }
+
+fn Marked.new(count: Int, id: Int) -> Marked {
+  var (stream, reader) = Numbers.new(count, id)
+  mark = stream.mark(reader)
+  Marked { stream, reader, mark }
+}
+
+fn Marked.expect_to_refuse(edit self, other: Marked) {
+  expect @stream.next(other.reader, count_up) fails :wrong_stream
+  expect @stream.peek(other.reader, count_up) fails :wrong_stream
+  expect @stream.fork(other.reader) fails :wrong_stream
+  expect @stream.release(other.reader) fails :wrong_stream
+  expect @stream.mark(other.reader) fails :wrong_stream
+  expect @stream.rewind(other.reader, @mark) fails :wrong_stream
+  expect @stream.rewind(@reader, other.mark) fails :wrong_stream
+  expect @stream.rewind(other.reader, other.mark) fails :wrong_stream
+  expect @stream.fork_at(other.mark) fails :wrong_stream
+  expect @stream.release_mark(other.mark) fails :wrong_stream
+  expect @stream.position(other.reader) fails :wrong_stream
+  expect @stream.mark_position(other.mark) fails :wrong_stream
+}
+
+fn Marked.expect_untouched(self) {
+  expect @stream.pulled_count() == 0 and @stream.handle_count() == 2
+  expect @stream.position(@reader) == 0 and @stream.mark_position(@mark) == 0
+}
+
+fn expect_told_apart(a_id: Int, b_id: Int) {
+  var a = Marked.new(0, a_id), b = Marked.new(100, b_id)
+  a.expect_to_refuse(b)
+  b.expect_to_refuse(a)
+  a.expect_untouched()
+  b.expect_untouched()
+  expect a.stream.next(a.reader, count_up) == 1 and b.stream.next(b.reader, count_up) == 101
+}
+
+test "0, a negative number and the smallest and largest Int are ids like any other" {
+  expect_told_apart(0, -1)
+  expect_told_apart(Int.min_value(), Int.max_value())
+}
+
+test "every call refuses the handles of a stream with any other id" (a_id: Int, b_id: Int) {
+  if a_id != b_id { expect_told_apart(a_id, b_id) }
+}
