@@ -58,10 +58,6 @@ speeds. Build it with `stet build demo/main.stet -o tmp/demo`, and run `tmp/demo
 - **Handles.** A `Reader` or a `Mark` is a small value. A copy of one is the same handle, so use
   `fork` for a second reader. A call that's given a released one fails with `Refusal.released`, and
   changes nothing.
-- **Several streams.** A handle from a stream of another type doesn't compile. Give streams of the
-  same type different ids, and they refuse each other's handles with `Refusal.wrong_stream`. Streams
-  that share an id can't tell their handles apart, so one may accept the other's or call it
-  released.
 - **A stream as a source.** If `fetch` reads another stream and is refused, your call fails with
   that `Refusal`, though your own handle is live and items may have been pulled. To tell the two
   apart, have `fetch` catch it and fail with a type of your own.
@@ -75,6 +71,37 @@ speeds. Build it with `stet build demo/main.stet -o tmp/demo`, and run `tmp/demo
   many handles there are. bench/main.stet measures 8 to 20 ns to read an Int, even with 100,000
   readers or 10 million items buffered. A backlog of over 4,096 items has its memory freed as it
   drains. The table of handles stays as large as it has ever been.
+
+## Several streams
+
+A handle from a stream of another type doesn't compile. Streams of the same type with different ids
+refuse each other's handles with `Refusal.wrong_stream`, and neither stream changes.
+
+Streams that you give the same id can't tell their handles apart. One may read, move or release a
+handle of its own when it's given the other's, with no error. So where one function makes many
+streams, as for included files, have it take each id from a counter:
+
+```stet
+import scope/forkstream { Reader, Stream }
+
+fn next_word(edit words: WordParts) -> Str? { words.next() }
+
+// Each stream gets an id that no earlier one had.
+fn words_of(text: Str, edit last_id: Int) -> (Stream<WordParts, Str>, Reader<WordParts, Str>) {
+  last_id += 1
+  Stream.new(text.words(), id: last_id)
+}
+
+fn main() {
+  var last_id = 0  // Pass this one counter to everything that makes a stream.
+  var (outer, outer_reader) = words_of("include colors", edit last_id)
+  var (included, included_reader) = words_of("red green", edit last_id)
+  Console.print(outer.next(outer_reader, next_word) else "the end")        // include
+  Console.print(included.next(included_reader, next_word) else "the end")  // red
+}
+```
+
+Don't use an included file's depth as its id, since the next file at that depth would share it.
 
 ## What's proved
 

@@ -18,8 +18,39 @@ expect_output() {
   printf '%s\n' "$@" | diff - printed
 }
 
-sed -n '/^```stet$/,/^```$/p' "$package/README.md" | grep -v '^```' |
-  expect_output 'item 2' 'item 1' 'item 2' 'item 3' 'item 1' 'item 1'
+# Prints the README's example with the given number, counting from 1.
+example() {
+  awk -v wanted="$1" '/^```/ { inside = /stet/ && ++count == wanted; next } inside' \
+    "$package/README.md"
+}
+
+example 1 | expect_output 'item 2' 'item 1' 'item 2' 'item 3' 'item 1' 'item 1'
+example 2 | expect_output include red
+
+# Three streams from the README's `words_of` each refuse the others' readers, and then read on.
+{
+  example 2 | sed '/^fn main/,$d'
+  cat <<'END'
+fn main() {
+  var last_id = 0
+  var (a, a_reader) = words_of("a", edit last_id)
+  var (b, b_reader) = words_of("b", edit last_id)
+  var (c, c_reader) = words_of("c", edit last_id)
+  read_with(edit a, [b_reader, c_reader, a_reader, a_reader])
+  read_with(edit b, [a_reader, c_reader, b_reader, b_reader])
+  read_with(edit c, [a_reader, b_reader, c_reader, c_reader])
+}
+
+fn read_with(edit stream: Stream<WordParts, Str>, readers: [Reader<WordParts, Str>]) {
+  for reader in readers {
+    Console.print((stream.next(reader, next_word) else "end") catch refusal { refusal.name })
+  }
+}
+END
+} | expect_output \
+  wrong_stream wrong_stream a end \
+  wrong_stream wrong_stream b end \
+  wrong_stream wrong_stream c end
 
 expect_output '0 0' '2 2 2' 3 1 '2 3' 3 <<'END'
 // A user's program, with types that the package's own proofs never see. One stream is the source of
