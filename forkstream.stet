@@ -59,6 +59,9 @@ pub unique type Stream<Source: Any, Item: Copy> {
   claim @buffer.is_trimmed()
   claim every entry in @entries.values { entry.serial < @next_serial }
 
+  // A stream keeps the id that its user chose.
+  claim every method { @id == old @id }
+
   // A released handle is refused for ever.
   claim every method {
     every handle: Handle {
@@ -133,7 +136,7 @@ pub fn Stream.peek<Source: Any, Item: Copy, E>(
 ) -> Item? fails Refusal | E {
   claim if (old self).place(reader.handle) is none { fails Refusal and identical(self, old self) }
   claim if fails Refusal(reason) { reason == (old self).refusal(reader.handle) }
-  claim identical(@entries, old @entries) and @id == old @id
+  claim identical(@entries, old @entries)
 
   position = @position(reader)
   if not @fill(position, distance, fetch) { return none }
@@ -399,10 +402,14 @@ spec fn Stream.closed(self, before: Stream<Source, Item>, handle: Handle) -> Boo
     and @live_count() == before.live_count() - 1
 }
 
-// These let proved.stet say where a reader is, and what's in the buffer.
+// These let proved.stet say which stream this is, where a handle is, and what's in the buffer.
+internal spec fn Stream.chosen_id(self) -> Int { @id }
+
 internal spec fn Stream.reader_place(self, reader: Reader<Source, Item>) -> Int? {
   @place(reader.handle)
 }
+
+internal spec fn Stream.mark_place(self, mark: Mark<Source, Item>) -> Int? { @place(mark.handle) }
 
 internal spec fn Stream.pulled(self) -> Int { @buffer.limit() }
 

@@ -50,7 +50,7 @@ spec fn is_item(answer: Text?, items: [Text], index: Int) -> Bool {
 
 pub fn Run.new(take items: List<Text>, id: Int) -> (Run, Reader<Tape, Text>) {
   claim result.0.stream.source == Tape { items: old items }
-  claim result.0.stream.reader_place(result.1) == 0
+  claim result.0.stream.reader_place(result.1) == 0 and result.0.stream.chosen_id() == id
 
   (stream, reader) = Stream<Tape, Text>.new(Tape { items }, id)
   (Run { stream }, reader)
@@ -125,6 +125,42 @@ pub fn Run.change(edit self, change: Change) {
     :rewind(reader, mark) => @stream.rewind(reader, mark)
     :fork_at(mark) => _ = @stream.fork_at(mark)
     :release_mark(mark) => @stream.release_mark(mark)
+  }
+}
+
+pub type Call =
+  | next(Reader<Tape, Text>)
+  | peek(Reader<Tape, Text>, Distance)
+  | position(Reader<Tape, Text>)
+  | mark_position(Mark<Tape, Text>)
+  | change(Change)
+
+// Whether the call is given a handle that's live in `stream`.
+spec fn uses_handle_of(call: Call, stream: Stream<Tape, Text>) -> Bool {
+  match call {
+    :next(reader) | :peek(reader, _) | :position(reader) => stream.reader_place(reader) is not none
+    :change(:fork(reader) | :release(reader) | :mark(reader)) =>
+      stream.reader_place(reader) is not none
+    :mark_position(mark) | :change(:fork_at(mark) | :release_mark(mark)) =>
+      stream.mark_place(mark) is not none
+    :change(:rewind(reader, mark)) =>
+      stream.reader_place(reader) is not none or stream.mark_place(mark) is not none
+  }
+}
+
+// Whatever two streams with different ids have been through, a handle that works in one never
+// reads, moves or releases anything in the other.
+pub fn Run.mix_up(edit self, other: Run, call: Call) {
+  claim if other.stream.chosen_id() != @stream.chosen_id() and uses_handle_of(call, other.stream) {
+    fails Refusal and identical(self, old self)
+  }
+
+  match call {
+    :next(reader) => _ = @next(reader, none)
+    :peek(reader, distance) => _ = @peek(reader, distance, none)
+    :position(reader) => _ = @stream.position(reader)
+    :mark_position(mark) => _ = @stream.mark_position(mark)
+    :change(change) => @change(change)
   }
 }
 
