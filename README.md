@@ -119,6 +119,8 @@ These hold after any calls in any order:
 - A stream refuses a call exactly when a handle isn't live in it, and then changes nothing. The
   reason is `wrong_stream` if the handle has another stream's id, and otherwise `released`. This
   doesn't cover a `Refusal` that comes from `fetch`, or a handle from a stream with the same id.
+- A stream keeps the id that it was given. A handle that works in a stream with another id is
+  refused by every call, and reads, moves and releases nothing.
 - `pulled_count` is how many items the source has given, and `buffered_count` is how many the buffer
   has. `handle_count` starts at one, and changes by one for each handle that's made or released.
 - `into_parts` returns the source as it stands, and the buffered items in order. The source carries
@@ -126,8 +128,9 @@ These hold after any calls in any order:
 - No call loops for ever, unless its `fetch` does.
 
 The proofs don't cover a call that panics, and rest on the claims of std's `Deque` and `IdMap`. They
-are checked for streams of Int and Text. Those about which items are read and pulled are in
-proved.stet, and are checked for a source that plays any list of Texts and may fail at any item.
+are checked for streams of Int and Text. Those about which items are read and pulled, and about two
+streams, are in proved.stet. They're checked for a source that plays any list of Texts and may fail
+at any item.
 
 ## What's checked at run time
 
@@ -143,8 +146,10 @@ Indexes and sums are, and so is that a peek's distance isn't negative. A check t
   with failed fetches, released handles and another stream's handles.
 - **Other sources** (tests/sources.tests): those that use ports, never end, borrow, can't be copied,
   must be finished or are streams themselves.
-- **Use from another project** (test/importer.sh). The example above proves and runs there, and so
-  do programs that say `must terminate`. Copying a stream, changing its source or the text that it
-  borrows, or using a handle of another type doesn't compile.
+- **That the user chooses every id** (test/ids.sh). Each public function that returns a stream takes
+  an id, with no default.
+- **Use from another project** (test/importer.sh). The examples above prove and run there, and so do
+  programs that say `must terminate`. Leaving out the id, copying a stream, changing its source or
+  the text that it borrows, or using a handle of another type doesn't compile.
 
 Speed was measured by hand. One test checks that backtracking isn't slowed by a large backlog.
