@@ -1,16 +1,9 @@
 # Notes
 
 ## Open questions about the spec
-- The spec doesn't say whether fetching can fail. Here it can. The failure goes to the caller and
-  doesn't count as the end, so the next call that needs the item asks for it again.
-- Should a failed fetch be told apart from a refusal? If `fetch` reads another stream and is
-  refused, that `Refusal` reaches the caller, whose own handle is live and still has to be released.
-  Wrapping every failure of `fetch` would settle it, but callers could no longer catch their own
-  types.
-- Does "holds memory until released" cover spare room? Here it's about items. The table of handles
-  keeps about 30 bytes for each that was ever live at once. A buffer that has never had more than
-  4,096 items keeps its room too, which is 16 MB for arrays of 4 KB. Freeing the first would take
-  another kind of table, such as a hash map, and the second would make backtracking allocate.
+- Should `rewind` say `wrong_stream` when it's given a released reader of its own and another
+  stream's mark? Here it says `released`, since the reader's reason comes first. Either way the call
+  is refused, and changes nothing.
 
 ## Rules that must always hold
 1. Every reader sees the items that it would see in a fully collected list, however reads, forks and

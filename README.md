@@ -52,9 +52,9 @@ speeds. Build it with `stet build demo/main.stet -o tmp/demo`, and run `tmp/demo
 | `source`, `is_exhausted` | The source's state, and whether it has reported its end. Both are read-only. |
 | `into_parts()` | Ends the stream, and returns the source and the items that are still buffered. |
 
-- **Fetching.** `fetch` may use ports, wait or fail. Its failure goes to your call, no reader moves,
-  and the next call that needs the item asks for it again. So a `fetch` that fails should leave its
-  source ready for another try.
+- **Fetching.** `fetch` may use ports, wait or fail. Its failure goes to your call and is never
+  wrapped, so you catch your own types. No reader moves, and the next call that needs the item asks
+  for it again. So a `fetch` that fails should leave its source ready for another try.
 - **Handles.** A `Reader` or a `Mark` is a small value. A copy of one is the same handle, so use
   `fork` for a second reader. A call that's given a released one fails with `Refusal.released`, and
   changes nothing.
@@ -69,8 +69,12 @@ speeds. Build it with `stet build demo/main.stet -o tmp/demo`, and run `tmp/demo
   and return an id for it.
 - **Cost.** A call takes amortized constant time, plus the items that it pulls or drops, however
   many handles there are. bench/main.stet measures 8 to 20 ns to read an Int, even with 100,000
-  readers or 10 million items buffered. A backlog of over 4,096 items has its memory freed as it
-  drains. The table of handles stays as large as it has ever been.
+  readers or 10 million items buffered.
+- **Memory.** Items are dropped once no handle can reach them, and a backlog of over 4,096 items has
+  its room freed as it drains. A buffer that has never had more than 4,096 items may keep its room.
+  The table of handles may stay as large as it has ever been.
+- **Panics.** `stet prove` rejects a program that says `must not panic` and uses this package, whose
+  calls have checks that run and can panic. Say `must only panic explicitly` instead, which passes.
 
 ## Several streams
 
@@ -149,7 +153,8 @@ Indexes and sums are, and so is that a peek's distance isn't negative. A check t
 - **That the user chooses every id** (test/ids.sh). Each public function that returns a stream takes
   an id, with no default.
 - **Use from another project** (test/importer.sh). The examples above prove and run there, and so do
-  programs that say `must terminate`. Leaving out the id, copying a stream, changing its source or
-  the text that it borrows, or using a handle of another type doesn't compile.
+  programs that say `must terminate` or `must only panic explicitly`. Leaving out the id, copying a
+  stream, changing its source or the text that it borrows, or using a handle of another type doesn't
+  compile.
 
 Speed was measured by hand. One test checks that backtracking isn't slowed by a large backlog.

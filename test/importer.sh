@@ -114,6 +114,28 @@ fn main() {
 }
 END
 
+# The README says which rule about panics a user's program can have.
+reader_program() {
+  cat <<END
+$1
+
+import scope/forkstream { Stream }
+
+fn main() {
+  var (stream, reader) = Stream<Int, Int>.new(7, id: 1)
+  Console.print("{stream.next(reader, (edit source) => some(source)) else 0}")
+}
+END
+}
+
+reader_program 'must only panic explicitly' | expect_output 7
+reader_program 'must not panic' > src/main.stet
+if stet prove --thorough > report 2>&1 || ! grep -q '`next` may panic' report; then
+  echo "expected the program that must not panic to be rejected, as the README says"
+  cat report
+  exit 1
+fi
+
 # A program with the given line should be refused with the given error code.
 expect_error() {
   cat > src/main.stet <<END
