@@ -1,24 +1,32 @@
 # Notes
 
 ## Open questions about the spec
-- Should `rewind` say `wrong_stream` when it's given a released reader of its own and another
-  stream's mark? Here it says `released`, since the reader's reason comes first. Either way the call
-  is refused, and changes nothing.
+None.
 
 ## Rules that must always hold
 1. Every reader sees the items that it would see in a fully collected list, however reads, forks and
-   rewinds are interleaved.
+   rewinds are interleaved. Only a lossy reader can miss any, and only to a limit.
 2. Each item is pulled once, and only when a call needs it.
 3. A source that has said it's exhausted is never asked again.
-4. The stream holds just the items from the earliest live reader or mark onward: none that nobody can
-   reach, and all that somebody can.
+4. The stream holds just the items from the earliest live reader or mark onward, apart from those
+   that a limit has taken from lossy readers. It takes the oldest, as few as will do, and only when
+   the source has given a new item or a lower limit is set.
 5. A released handle is refused for ever, and using it changes nothing.
-6. A failed fetch loses no item and moves no reader.
+6. A failed fetch loses no item and moves no reader. The items that a peek pulled before it stay, and
+   any that they pushed out stay dropped.
 7. The memory of a backlog of over 4,096 items is given back as it drains.
 8. A source can have any type, and an item any type that can be copied.
 9. No stream can be made without its user choosing an id.
 10. A handle from a stream with another id is always refused, and never reads, moves or releases
     anything.
+11. A stream never holds more items than its limit, even during a long peek, apart from the one just
+    fetched.
+12. No reader misses an item unawares. An ordinary handle never loses one, and a lossy reader gets
+    nothing past a gap until it's rewound, or caught up and told exactly how many it missed.
+13. A stream with no limit never refuses a call as `full`, and drops nothing that a handle can reach.
+14. A call that's refused changes nothing, and doesn't ask the source.
+15. Only the list of who is in the way takes longer when there are more handles. A read doesn't slow
+    down as the backlog grows.
 
 ## Other rules
 - Releasing a handle twice is refused, like any other use of a released one.
@@ -26,3 +34,18 @@
   dropped. To keep them, call `into_parts` instead.
 - A reader that reads past the end stays at the end.
 - If `rewind` could refuse both of its handles, it gives the reader's reason.
+- A stream starts with no limit. One of at least 1 item can be set, changed or removed at any time.
+  A limit below the number of held items that ordinary handles can reach is refused as `full`.
+- A read or a peek has to keep every item from the earliest ordinary handle, or from its own reader
+  if that's earlier, through the item that it wants. If that's more than the limit, it's refused as
+  `full`, unless the stream already knows that its source is exhausted.
+- A lossy reader can be forked from any reader. Every other handle is ordinary, even one that's made
+  from a lossy reader.
+- A lossy reader whose next item has been dropped is behind. It keeps its position and the items that
+  remain. Reading, peeking, marking and both kinds of fork refuse it as `behind`.
+- Catching up moves a reader that's behind to the oldest item held, and returns how many it missed.
+  For any other reader it returns 0 and changes nothing.
+- Raising or removing the limit leaves a reader that's behind as it is.
+- `released` and `wrong_stream` come before `behind`, which comes before `full`.
+- The list of who is in the way has the ordinary readers and marks at the earliest position of any
+  ordinary handle, in the order they were made, whether or not the stream is full.
