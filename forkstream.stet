@@ -87,7 +87,7 @@ pub unique type Stream<Source: Any, Item: Copy> {
 // handles. Streams that share an id can't tell their handles apart.
 pub fn Stream.new(take source: Source, id: Int) -> (Stream<Source, Item>, Reader<Source, Item>) {
   claim result.0.place(result.1.handle) == 0 and result.0.handle_count() == 1
-  claim result.0.buffer.limit() == 0 and not result.0.is_exhausted
+  claim result.0.buffer.exact_end() == 0 and not result.0.is_exhausted
   claim result.0.id == id
 
   var entries = IdMap<Entry>.new()
@@ -411,7 +411,7 @@ internal spec fn Stream.reader_place(self, reader: Reader<Source, Item>) -> Int?
 
 internal spec fn Stream.mark_place(self, mark: Mark<Source, Item>) -> Int? { @place(mark.handle) }
 
-internal spec fn Stream.pulled(self) -> Int { @buffer.limit() }
+internal spec fn Stream.pulled(self) -> Int { @buffer.exact_end() }
 
 internal spec fn Stream.buffered(self) -> Int { @pulled() - @buffer.start }
 

@@ -41,9 +41,9 @@ pub fn Buffer.into_list(take self) -> List<Item> { @items.into_list() }
 
 pub fn Buffer.push(edit self, take item: Item) {
   claim @start == old @start and @size() == old @size() + 1
-  claim identical(@item_at(old @limit()), some(old item))
+  claim identical(@item_at(old @exact_end()), some(old item))
   claim every at: Int {
-    at == old @limit() or identical(@item_at(at), (old self).item_at(at))
+    at == old @exact_end() or identical(@item_at(at), (old self).item_at(at))
   }
 
   claim every at: Int { @holds_at(at) == (old self).holds_at(at) }
@@ -54,7 +54,7 @@ pub fn Buffer.push(edit self, take item: Item) {
 }
 
 pub fn Buffer.hold(edit self, position: Int) {
-  proved require @start <= position <= @limit()
+  proved require @start <= position <= @exact_end()
   claim @start == old @start and @keeps_items_of(old self)
   claim every at: Int {
     @holds_at(at) == (old self).holds_at(at) + Int(at == position)
@@ -83,7 +83,7 @@ pub fn Buffer.release(edit self, position: Int) {
 // Moves a hold past the item at its position, and returns that item. The last hold to pass an item
 // gets the item itself, so a lone reader never copies one.
 pub fn Buffer.pass(edit self, position: Int) -> Item {
-  proved require @is_trimmed() and @holds_at(position) > 0 and position < @limit()
+  proved require @is_trimmed() and @holds_at(position) > 0 and position < @exact_end()
   claim identical(some(result), (old self).item_at(position))
   claim @keeps_items_of(old self) and @is_trimmed()
   claim every at: Int {
@@ -121,10 +121,10 @@ fn shrink<Item>(edit items: Deque<Item>, edit holds: Deque<Int>) {
 }
 
 // The same as `end`, but exact.
-pub spec fn Buffer.limit(self) -> Int { @start + @items.size }
+pub spec fn Buffer.exact_end(self) -> Int { @start + @items.size }
 
 pub spec fn Buffer.item_at(self, position: Int) -> Item? {
-  if @start <= position < @limit() { some(@items.items()[position - @start]) } else { none }
+  if @start <= position < @exact_end() { some(@items.items()[position - @start]) } else { none }
 }
 
 pub spec fn Buffer.holds_at(self, position: Int) -> Int {
@@ -137,6 +137,6 @@ pub spec fn Buffer.is_trimmed(self) -> Bool { @items.size == 0 or @holds_at(@sta
 // Whether this has the same items as `before`, apart from any that were dropped from the front.
 pub spec fn Buffer.keeps_items_of(self, before: Buffer<Item>) -> Bool {
   @start >= before.start
-    and @limit() == before.limit()
-    and every at in @start..@limit() { identical(@item_at(at), before.item_at(at)) }
+    and @exact_end() == before.exact_end()
+    and every at in @start..@exact_end() { identical(@item_at(at), before.item_at(at)) }
 }
