@@ -12,10 +12,13 @@ pub module
 must terminate
 
 import idmap { Id, IdMap }
-import ./internal/buffer { Buffer }
+import ./internal/buffer as buffers { Buffer }
 
 // How many items to look past.
 pub type Distance = Int where it >= 0
+
+// The most items that a stream may hold, which is at least 1.
+pub type Limit = buffers.Limit
 
 // A place in a stream that moves forward as it's read.
 pub type Reader<Source: Any, Item> { handle: Handle }
@@ -30,15 +33,16 @@ type Handle { stream_id: Int, id: Id<Entry>, serial: Int }
 // What a stream keeps for a live handle.
 type Entry { position: Int, serial: Int }
 
-// Why a call refused a reader or a mark. A call that's refused changes nothing. But a `fetch` that
-// reads another stream can fail with one of these too, which is passed on like any failed fetch.
-pub type Refusal = released | wrong_stream
+// Why a call was refused. A call that's refused changes nothing. But a `fetch` that reads another
+// stream can fail with one of these too, which is passed on like any failed fetch.
+pub type Refusal = released | wrong_stream | full
 
 Refusal is Shown {
   fn text(self) -> Text {
     match self {
       :released => "the reader or mark has been released"
       :wrong_stream => "the reader or mark belongs to another stream"
+      :full => "the stream would have to hold more items than its limit"
     }
   }
 }
@@ -61,6 +65,9 @@ pub unique type Stream<Source: Any, Item: Copy> {
 
   // A stream keeps the id that its user chose.
   claim every method { @id == old @id }
+
+  // It keeps its limit until its user sets another.
+  claim every method except [set_limit] { @limit() == (old self).limit() }
 
   // A released handle is refused for ever.
   claim every method {
@@ -88,7 +95,7 @@ pub unique type Stream<Source: Any, Item: Copy> {
 pub fn Stream.new(take source: Source, id: Int) -> (Stream<Source, Item>, Reader<Source, Item>) {
   claim result.0.place(result.1.handle) == 0 and result.0.handle_count() == 1
   claim result.0.buffer.exact_end() == 0 and not result.0.is_exhausted
-  claim result.0.id == id
+  claim result.0.id == id and result.0.limit() is none
 
   var entries = IdMap<Entry>.new()
   handle = Handle { stream_id: id, id: entries.add(Entry { position: 0, serial: 0 }), serial: 0 }
@@ -104,16 +111,18 @@ pub fn Stream.new(take source: Source, id: Int) -> (Stream<Source, Item>, Reader
   (stream, Reader { handle })
 }
 
-// Returns the reader's next item and moves past it, or returns none at the end.
+// Returns the reader's next item and moves past it, or returns none at the end. It's refused as
+// `full` if the limit leaves no room for the item.
 pub fn Stream.next<Source: Any, Item: Copy, E>(
   edit self,
   reader: Reader<Source, Item>,
   fetch: fn(edit Source) -> Item? fails E,
 ) -> Item? fails Refusal | E {
   spec before = (old self).place(reader.handle)
+  spec refusal = (old self).read_refusal(reader, 0)
 
-  claim if before is none { fails Refusal and identical(self, old self) }
-  claim if fails Refusal(reason) { reason == (old self).refusal(reader.handle) }
+  claim if refusal is not none { fails Refusal and identical(self, old self) }
+  claim if fails Refusal(reason) { reason == refusal }
   claim if before is some(at) {
     @place(reader.handle) == at + Int(succeeds and result is not none)
   }
@@ -121,24 +130,29 @@ pub fn Stream.next<Source: Any, Item: Copy, E>(
   claim @others_are_as_in(old self, reader.handle) and @live_count() == (old self).live_count()
 
   position = @position(reader)
+  if @lacks_room(position, 0) { fail Refusal.full }
   if not @fill(position, 0, fetch) { return none }
   @entries.at(reader.handle.id).position = position + 1
   @buffer.pass(position)
 }
 
 // Returns the item that `next` would return after `distance` other calls, or none if the source
-// ends before it. The reader doesn't move.
+// ends before it. The reader doesn't move. It's refused as `full` if the limit leaves no room for
+// all the items up to that one.
 pub fn Stream.peek<Source: Any, Item: Copy, E>(
   edit self,
   reader: Reader<Source, Item>,
   fetch: fn(edit Source) -> Item? fails E,
   distance: Distance = 0,
 ) -> Item? fails Refusal | E {
-  claim if (old self).place(reader.handle) is none { fails Refusal and identical(self, old self) }
-  claim if fails Refusal(reason) { reason == (old self).refusal(reader.handle) }
+  spec refusal = (old self).read_refusal(reader, distance)
+
+  claim if refusal is not none { fails Refusal and identical(self, old self) }
+  claim if fails Refusal(reason) { reason == refusal }
   claim identical(@entries, old @entries)
 
   position = @position(reader)
+  if @lacks_room(position, distance) { fail Refusal.full }
   if not @fill(position, distance, fetch) { return none }
   @buffer.get(position + distance)
 }
@@ -220,6 +234,21 @@ pub fn Stream.release_mark(edit self, mark: Mark<Source, Item>) fails Refusal {
   @close(mark.handle)
 }
 
+// Sets the most items that the stream may hold, or removes the limit if it's given none. It's
+// refused as `full` if the handles can reach more items than that.
+pub fn Stream.set_limit(edit self, limit: Limit?) fails Refusal {
+  claim fails == (limit is some(most) and (old self).would_exceed(most, (old self).pulled()))
+  claim if fails Refusal(reason) { reason == :full }
+  claim if fails { identical(self, old self) } else { @limit() == limit }
+  claim identical(@entries, old @entries)
+
+  if limit is some(most) and @buffer.size() > most { fail Refusal.full }
+  @buffer.set_limit(limit)
+}
+
+// Returns the most items that the stream may hold, or none if there's no limit.
+pub fn Stream.limit(self) -> Limit? { @buffer.limit }
+
 // Returns the index of the reader's next item in the whole sequence, counting from 0.
 pub fn Stream.position(self, reader: Reader<Source, Item>) -> Int fails Refusal {
   claim if succeeds { @place(reader.handle) == result } else { @place(reader.handle) is none }
@@ -252,6 +281,7 @@ pub fn Stream.buffered_count(self) -> Size {
 
   claim result == 0 or @entries.values.any(entry => entry.position == @pulled() - result)
   claim result == @buffered()
+  claim if @limit() is some(limit) { result <= limit }
 
   @buffer.size()
 }
@@ -320,6 +350,16 @@ fn remove_entry(edit entries: IdMap<Entry>, id: Id<Entry>) -> Entry {
   entries.remove(id) else panic("the caller has checked the handle")
 }
 
+// Whether the limit rules out looking `distance` past `position`. An exhausted source has nothing
+// more to make room for.
+fn Stream.lacks_room(self, position: Int, distance: Distance) -> Bool {
+  proved require @buffer.holds_at(position) > 0
+  claim result == @is_full_for(position, distance)
+
+  limit = @buffer.limit else return false
+  not @is_exhausted and distance >= limit - (position - @buffer.start)
+}
+
 // Pulls items until the one that's `distance` past `position` is in the buffer. Returns false if
 // the source ends first.
 internal fn Stream.fill<Source: Any, Item: Copy, E>(
@@ -330,7 +370,7 @@ internal fn Stream.fill<Source: Any, Item: Copy, E>(
 ) -> Bool fails E {
   spec wanted = position + distance
 
-  proved require @buffer.holds_at(position) > 0
+  proved require @buffer.holds_at(position) > 0 and not @is_full_for(position, distance)
   claim if succeeds and result { wanted < @pulled() } else { @pulled() <= wanted }
   claim if succeeds and not result { @is_exhausted }
 
@@ -380,6 +420,26 @@ spec fn Stream.live_count(self) -> Int { @entries.values.size }
 spec fn Stream.refusal(self, handle: Handle) -> Refusal? {
   if @place(handle) is not none { return none }
   if handle.stream_id == @id { :released } else { :wrong_stream }
+}
+
+// Why the stream should refuse to look `distance` past a reader, or none if it shouldn't.
+internal spec fn Stream.read_refusal(
+  self,
+  reader: Reader<Source, Item>,
+  distance: Int,
+) -> Refusal? {
+  position = @place(reader.handle) else return @refusal(reader.handle)
+  if @is_full_for(position, distance) { :full } else { none }
+}
+
+spec fn Stream.is_full_for(self, position: Int, distance: Int) -> Bool {
+  limit = @buffer.limit else return false
+  not @is_exhausted and @would_exceed(limit, position + distance + 1)
+}
+
+// Whether there are more than `limit` items from some handle up to `end`.
+spec fn Stream.would_exceed(self, limit: Int, end: Int) -> Bool {
+  @entries.values.any(entry => end - entry.position > limit)
 }
 
 // Whether no handle but this one has been moved, made or released since `before`.

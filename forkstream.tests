@@ -201,6 +201,7 @@ test "streams with different ids refuse each other's handles" {
 test "a refusal's message says which it is" {
   expect "{Refusal.released}" == "the reader or mark has been released"
   expect "{Refusal.wrong_stream}" == "the reader or mark belongs to another stream"
+  expect "{Refusal.full}" == "the stream would have to hold more items than its limit"
 }
 
 test "the source can be taken back, with the items that were only peeked at" {

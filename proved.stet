@@ -2,7 +2,7 @@
 //
 // A stream can't know what its source will give, so the rules about the source are stated here, for
 // a source that plays any list, counts what it's asked, and may fail at any item.
-import ./forkstream { Distance, Mark, Reader, Refusal, Stream }
+import ./forkstream { Distance, Limit, Mark, Reader, Refusal, Stream }
 
 // `at` counts the items that have been pulled, `end_count` the times that it has said it's
 // exhausted, and `jam_count` the times that it has failed.
@@ -61,7 +61,7 @@ pub fn Run.next(edit self, reader: Reader<Tape, Text>, jams_at: Int?) -> Text? {
   spec place = (old @stream).reader_place(reader)
 
   claim @stream.source.items == before.items
-  claim (fails Refusal(_)) == (place is none)
+  claim (fails Refusal(_)) == ((old @stream).read_refusal(reader, 0) is not none)
   claim @stream.source.jam_count == before.jam_count + Int(fails Jammed(_))
   claim if fails Jammed(_) {
     jams_at == place
@@ -87,7 +87,7 @@ pub fn Run.peek(edit self, reader: Reader<Tape, Text>, distance: Distance, jams_
   spec place = (old @stream).reader_place(reader)
 
   claim @stream.source.items == before.items
-  claim (fails Refusal(_)) == (place is none)
+  claim (fails Refusal(_)) == ((old @stream).read_refusal(reader, distance) is not none)
   claim @stream.source.jam_count == before.jam_count + Int(fails Jammed(_))
   claim if fails Jammed(_) and place is some(position) {
     jams_at == @stream.source.at and before.at <= @stream.source.at <= position + distance
@@ -113,6 +113,7 @@ pub type Change =
   | rewind(Reader<Tape, Text>, Mark<Tape, Text>)
   | fork_at(Mark<Tape, Text>)
   | release_mark(Mark<Tape, Text>)
+  | set_limit(Limit?)
 
 // None of the other calls touches the source.
 pub fn Run.change(edit self, change: Change) {
@@ -125,6 +126,7 @@ pub fn Run.change(edit self, change: Change) {
     :rewind(reader, mark) => @stream.rewind(reader, mark)
     :fork_at(mark) => _ = @stream.fork_at(mark)
     :release_mark(mark) => @stream.release_mark(mark)
+    :set_limit(limit) => @stream.set_limit(limit)
   }
 }
 
@@ -145,6 +147,7 @@ spec fn uses_handle_of(call: Call, stream: Stream<Tape, Text>) -> Bool {
       stream.mark_place(mark) is not none
     :change(:rewind(reader, mark)) =>
       stream.reader_place(reader) is not none or stream.mark_place(mark) is not none
+    :change(:set_limit(_)) => false
   }
 }
 

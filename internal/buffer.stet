@@ -7,9 +7,13 @@
 // A buffer that has never been larger than this keeps its spare capacity, to save reallocating it.
 const small_size = 4096
 
+pub type Limit = Int where it >= 1
+
 pub type Buffer<Item: Copy> {
   // The position of the first item.
   pub readonly start: Int,
+  // The most items that there may be.
+  pub readonly limit: Limit? = none,
   items: Deque<Item>,
   // A count for each item, and then one for the position of the item that will be pushed next.
   holds: Deque<Int>,
@@ -18,13 +22,15 @@ pub type Buffer<Item: Copy> {
 }
   claim @start >= 0 and @holds.size == @items.size + 1
   claim every count in @holds.items() { count >= 0 }
+  claim @fits(@limit)
+  claim every method except [set_limit] { @limit == old @limit }
 
   // A large buffer is shrunk by the time that it's down to a quarter of its peak.
   claim @items.size <= @peak_size <= max(small_size, 4 * @items.size + 3)
 
 // Returns an empty buffer with one hold, on position 0.
 pub fn Buffer.new() -> Buffer<Item> {
-  claim result.start == 0 and result.size() == 0
+  claim result.start == 0 and result.size() == 0 and result.limit is none
   claim every at: Int { result.holds_at(at) == Int(at == 0) }
 
   Buffer { start: 0, items: Deque(), holds: Deque.of([1]) }
@@ -39,7 +45,15 @@ pub fn Buffer.get(self, position: Int) -> read Item? { @items.get(position - @st
 
 pub fn Buffer.into_list(take self) -> List<Item> { @items.into_list() }
 
+pub fn Buffer.set_limit(edit self, limit: Limit?) {
+  proved require @fits(limit)
+  claim identical(self, Buffer { ..old self, limit })
+
+  @limit = limit
+}
+
 pub fn Buffer.push(edit self, take item: Item) {
+  proved require @limit != @size()
   claim @start == old @start and @size() == old @size() + 1
   claim identical(@item_at(old @exact_end()), some(old item))
   claim every at: Int {
@@ -129,6 +143,10 @@ pub spec fn Buffer.item_at(self, position: Int) -> Item? {
 
 pub spec fn Buffer.holds_at(self, position: Int) -> Int {
   if 0 <= position - @start < @holds.size { @holds.items()[position - @start] } else { 0 }
+}
+
+pub spec fn Buffer.fits(self, limit: Limit?) -> Bool {
+  if limit is some(most) { @items.size <= most } else { true }
 }
 
 // Whether every item is within reach of a hold.

@@ -52,7 +52,7 @@ END
   wrong_stream wrong_stream b end \
   wrong_stream wrong_stream c end
 
-expect_output '0 0' '2 2 2' 3 1 '2 3' 3 <<'END'
+expect_output 3 '0 0' '2 2 2' 3 1 '2 3' 3 <<'END'
 // A user's program, with types that the package's own proofs never see. One stream is the source of
 // another, so its fetch can fail with a Refusal as well as with a failure of its own. It makes every
 // call that there is, so each loop that a user can reach has to be proved to end.
@@ -77,6 +77,8 @@ fn next_label(edit readings: Readings) -> Text? {
 
 fn main() {
   var (inner, inner_reader) = Stream<List<F64>, Reading>.new([3.0, 2.0, 1.0], id: 1)
+  inner.set_limit(3)
+  Console.print("{inner.limit() else 0}")
   start = inner.mark(inner_reader)
   _ = inner.peek(inner_reader, sample, 1)
   inner.rewind(inner_reader, start)

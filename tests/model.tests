@@ -4,7 +4,9 @@ import random
 
 type Small = Int where 0 <= it < 8
 
-type Action = next | peek | fork | release | mark | rewind | fork_at | release_mark
+type SmallLimit = Int where 1 <= it <= 8
+
+type Action = next | peek | fork | release | mark | rewind | fork_at | release_mark | set_limit
 
 // Which of a step's handles come from another stream.
 type Foreign = neither | reader | mark | both
@@ -18,6 +20,7 @@ data Step {
   distance: Small,
   jams_after: Small?,
   foreign: Foreign = :neither,
+  limit: SmallLimit? = none,
 }
 
 type Outcome = item(Text?) | done | refused(Refusal) | jammed
@@ -29,6 +32,7 @@ type Model {
   marks: List<Int?> = [some(0)],
   // How many of the items have been needed. The end counts as one more.
   needed: Int = 0,
+  limit: Int? = none,
 }
 
 fn Model.of(size: Size) -> Model {
@@ -39,13 +43,19 @@ fn live_count(places: [Int?]) -> Int { places.count(place => place is not none) 
 
 fn Model.pulled(self) -> Int { min(@needed, @items.size) }
 
-// The items that have been pulled, from the earliest live reader or mark onward.
-fn Model.reachable(self) -> [Text] {
-  earliest = (@readers + @marks).filter_map(index => index).min() else @pulled()
-  @items[earliest..@pulled()]
+fn Model.earliest(self) -> Int {
+  (@readers + @marks).filter_map(index => index).min() else @pulled()
 }
 
+// The items that have been pulled, from the earliest live reader or mark onward.
+fn Model.reachable(self) -> [Text] { @items[@earliest()..@pulled()] }
+
 fn Model.look(edit self, index: Int, jams_after: Small?) -> Outcome {
+  knows_end = @needed > @items.size
+  if @limit is some(limit) and index - @earliest() + 1 > limit and not knows_end {
+    return :refused(:full)
+  }
+
   needed = min(index, @items.size) + 1
   if jams_after is some(count) and @needed + count < needed {
     @needed += count
@@ -59,7 +69,7 @@ fn Model.look(edit self, index: Int, jams_after: Small?) -> Outcome {
 fn Model.apply(edit self, step: Step) -> Outcome {
   reader = Int(step.reader) % @readers.size
   mark = Int(step.mark) % @marks.size
-  if step.action is not (:fork_at | :release_mark) {
+  if step.action is not (:fork_at | :release_mark | :set_limit) {
     if step.foreign is :reader | :both { return :refused(:wrong_stream) }
     if @readers[reader] is none { return :refused(:released) }
   }
@@ -86,6 +96,10 @@ fn Model.apply(edit self, step: Step) -> Outcome {
     :rewind => @readers[reader] = @marks[mark]
     :fork_at => @readers.push(@marks[mark])
     :release_mark => @marks[mark] = none
+    :set_limit => {
+      if step.limit is some(limit) and limit < @pulled() - @earliest() { return :refused(:full) }
+      @limit = step.limit
+    }
   }
 
   :done
@@ -140,6 +154,7 @@ fn Real.apply(edit self, step: Step, other: Real) -> Outcome {
     :rewind => @stream.rewind(reader, mark)
     :fork_at => @readers.push(@stream.fork_at(mark))
     :release_mark => @stream.release_mark(mark)
+    :set_limit => @stream.set_limit(step.limit)
   }
 
   :done
@@ -172,6 +187,7 @@ fn expect_agreement(size: Size, steps: [Step]) {
 
     expect real.stream.handle_count() == live_count(model.readers + model.marks)
     expect real.stream.buffered_count() == model.reachable().size
+    expect real.stream.limit() == model.limit
   }
 
   (tape, buffered) = (take real.stream).into_parts()
@@ -182,6 +198,7 @@ fn expect_agreement(size: Size, steps: [Step]) {
 
 test "a stream agrees with a collected list" (size: Small, steps: List<Step>) {
   expect_agreement(size, steps.map(step => Step { ..step, foreign: :neither }))
+  expect_agreement(size, steps.map(step => Step { ..step, limit: none }))
   expect_agreement(size, steps)
 }
 
@@ -232,7 +249,7 @@ fn pick(edit rng: random.Rng, places: [Int?]) -> u16 {
 
 // Generated runs are short, so this plans one that's long. It keeps up to `crowd` readers and as
 // many marks live, goes on well past the source's end, and then releases every handle.
-fn busy_run(seed: u32, size: Size, crowd: Int) -> List<Step> {
+fn busy_run(seed: u32, size: Size, crowd: Int, has_limits: Bool = false) -> List<Step> {
   var rng = random.new(seed), model = Model.of(size), steps = List<Step>(), steps_left = 300
   actions = Action.all[..] + [Action.fork, :mark] + List.filled(24, Action.next)
   while steps_left > 0 {
@@ -243,6 +260,7 @@ fn busy_run(seed: u32, size: Size, crowd: Int) -> List<Step> {
       distance: rng.below(8),
       jams_after: if rng.below(2) == 0 { some(rng.below(3)) } else { none },
       foreign: if rng.below(40) == 0 { Foreign.all[rng.below(4)] } else { :neither },
+      limit: if has_limits and rng.below(20) > 0 { some(1 + rng.below(8)) } else { none },
     }
 
     readers = live_count(model.readers)
@@ -269,7 +287,7 @@ fn busy_run(seed: u32, size: Size, crowd: Int) -> List<Step> {
 }
 
 test "it agrees over long, busy runs" (seed: u32) {
-  steps = busy_run(seed, 50, crowd: 4)
+  steps = busy_run(seed, 50, crowd: 4, has_limits: each(false, true))
   expect_agreement(50, steps)
 
   // This one ends the stream while it still has handles.

@@ -146,6 +146,7 @@ fn use_every_call<Source: Any, Item: Copy, E>(
 ) -> (Source, List<Item>) {
   var (stream, reader) = Stream<Source, Item>.new(source, id: 1)
   {
+    stream.set_limit(2)
     start = stream.mark(reader)
     _ = stream.next(reader, fetch)
     _ = stream.peek(reader, fetch)
@@ -158,6 +159,7 @@ fn use_every_call<Source: Any, Item: Copy, E>(
   }
 
   counts = (stream.pulled_count(), stream.buffered_count(), stream.handle_count())
+  if stream.limit() != 2 { panic("the limit has changed") }
   if counts != (2, 2, 1) { panic("the counts are {counts}") }
   stream.into_parts()
 }
