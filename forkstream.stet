@@ -59,7 +59,7 @@ pub unique type Stream<Source: Any, Item: Copy> {
   entries: IdMap<Entry>,
   next_serial: Int,
 }
-  claim every at: Int { @buffer.holds_at(at) == count_at(@entries, at) }
+  claim every at: Int { @buffer.holds_at(at, :ordinary) == count_at(@entries, at) }
   claim @buffer.is_trimmed()
   claim every entry in @entries.values { entry.serial < @next_serial }
 
@@ -133,7 +133,7 @@ pub fn Stream.next<Source: Any, Item: Copy, E>(
   if @lacks_room(position, 0) { fail Refusal.full }
   if not @fill(position, 0, fetch) { return none }
   @entries.at(reader.handle.id).position = position + 1
-  @buffer.pass(position)
+  @buffer.pass(position, :ordinary)
 }
 
 // Returns the item that `next` would return after `distance` other calls, or none if the source
@@ -208,8 +208,8 @@ pub fn Stream.rewind(edit self, reader: Reader<Source, Item>, mark: Mark<Source,
   origin = @position(reader)
   target = @mark_position(mark)
   @entries.at(reader.handle.id).position = target
-  @buffer.hold(target)
-  @buffer.release(origin)
+  @buffer.hold(target, :ordinary)
+  @buffer.release(origin, :ordinary)
 }
 
 // Returns a new reader at a mark.
@@ -307,7 +307,10 @@ pub fn Stream.into_parts(take self) -> (Source, List<Item>) {
 }
 
 fn Stream.position_of(self, handle: Handle) -> Int {
-  claim if succeeds { @place(handle) == result and @buffer.holds_at(result) > 0 }
+  claim if succeeds {
+    @place(handle) == result and @buffer.holds_at(result, :ordinary) > 0
+  }
+
   claim if fails Refusal(reason) { reason == @refusal(handle) }
 
   if handle.stream_id != @id { fail Refusal.wrong_stream }
@@ -317,9 +320,9 @@ fn Stream.position_of(self, handle: Handle) -> Int {
 }
 
 fn Stream.open(edit self, position: Int) -> Handle {
-  proved require @buffer.holds_at(position) > 0
+  proved require @buffer.holds_at(position, :ordinary) > 0
 
-  @buffer.hold(position)
+  @buffer.hold(position, :ordinary)
   serial = @next_serial
   @next_serial += 1
   Handle { stream_id: @id, id: @entries.add(Entry { position, serial }), serial }
@@ -332,7 +335,7 @@ fn Stream.close(edit self, handle: Handle) {
 
   _ = @position_of(handle)
   entry = remove_entry(edit @entries, handle.id)
-  @buffer.release(entry.position)
+  @buffer.release(entry.position, :ordinary)
 }
 
 // This is apart from Stream so that it's proved once, and not again for each user's types.
@@ -353,7 +356,7 @@ fn remove_entry(edit entries: IdMap<Entry>, id: Id<Entry>) -> Entry {
 // Whether the limit rules out looking `distance` past `position`. An exhausted source has nothing
 // more to make room for.
 fn Stream.lacks_room(self, position: Int, distance: Distance) -> Bool {
-  proved require @buffer.holds_at(position) > 0
+  proved require @buffer.holds_at(position, :ordinary) > 0
   claim result == @is_full_for(position, distance)
 
   limit = @buffer.limit else return false
@@ -370,7 +373,7 @@ internal fn Stream.fill<Source: Any, Item: Copy, E>(
 ) -> Bool fails E {
   spec wanted = position + distance
 
-  proved require @buffer.holds_at(position) > 0 and not @is_full_for(position, distance)
+  proved require @buffer.holds_at(position, :ordinary) > 0 and not @is_full_for(position, distance)
   claim if succeeds and result { wanted < @pulled() } else { @pulled() <= wanted }
   claim if succeeds and not result { @is_exhausted }
 

@@ -3,11 +3,24 @@
 // A position is an item's index in the whole sequence. Each reader or mark has one hold on its
 // position, and the buffer counts the holds at each. So it can tell that its first item is out of
 // reach by looking at one count, however many holds there are.
+//
+// A lossy hold keeps an item like an ordinary one, but doesn't stop `drop_oldest` from taking it.
 
 // A buffer that has never been larger than this keeps its spare capacity, to save reallocating it.
 const small_size = 4096
 
 pub type Limit = Int where it >= 1
+
+pub type Kind = ordinary | lossy
+
+// The holds on one position. A u32 is enough, since a stream's IdMap has no room for more handles.
+type Counts { ordinary: u32 = 0, lossy: u32 = 0 }
+
+fn Counts.of(self, kind: Kind) -> edit u32 {
+  if kind is :lossy { @lossy } else { @ordinary }
+}
+
+fn Counts.is_zero(self) -> Bool { @ordinary == 0 and @lossy == 0 }
 
 pub type Buffer<Item: Copy> {
   // The position of the first item.
@@ -15,25 +28,25 @@ pub type Buffer<Item: Copy> {
   // The most items that there may be.
   pub readonly limit: Limit? = none,
   items: Deque<Item>,
-  // A count for each item, and then one for the position of the item that will be pushed next.
-  holds: Deque<Int>,
+  // The counts for each item, and then those for the position of the item that will be pushed next.
+  holds: Deque<Counts>,
   // The most items that there have been since spare capacity was last freed.
   peak_size: Size = 0,
 }
   claim @start >= 0 and @holds.size == @items.size + 1
-  claim every count in @holds.items() { count >= 0 }
   claim @fits(@limit)
   claim every method except [set_limit] { @limit == old @limit }
 
   // A large buffer is shrunk by the time that it's down to a quarter of its peak.
   claim @items.size <= @peak_size <= max(small_size, 4 * @items.size + 3)
 
-// Returns an empty buffer with one hold, on position 0.
+// Returns an empty buffer with one ordinary hold, on position 0.
 pub fn Buffer.new() -> Buffer<Item> {
   claim result.start == 0 and result.size() == 0 and result.limit is none
-  claim every at: Int { result.holds_at(at) == Int(at == 0) }
+  claim every at: Int { result.holds_at(at, :ordinary) == Int(at == 0) }
+  claim every at: Int { result.holds_at(at, :lossy) == 0 }
 
-  Buffer { start: 0, items: Deque(), holds: Deque.of([1]) }
+  Buffer { start: 0, items: Deque(), holds: Deque.of([Counts { ordinary: 1 }]) }
 }
 
 pub fn Buffer.size(self) -> Size { @items.size }
@@ -42,6 +55,19 @@ pub fn Buffer.size(self) -> Size { @items.size }
 pub fn Buffer.end(self) -> Int { @start + @items.size }
 
 pub fn Buffer.get(self, position: Int) -> read Item? { @items.get(position - @start) }
+
+// This looks at each position up to the first with an ordinary hold, and at none from `position`
+// on.
+pub fn Buffer.has_ordinary_hold_before(self, position: Int) -> Bool {
+  proved require position <= @exact_end()
+  claim result == any at in @start..position { @holds_at(at, :ordinary) > 0 }
+
+  for at in @start..position {
+    if @holds[at - @start].ordinary > 0 { return true }
+  }
+
+  false
+}
 
 pub fn Buffer.into_list(take self) -> List<Item> { @items.into_list() }
 
@@ -60,61 +86,89 @@ pub fn Buffer.push(edit self, take item: Item) {
     at == old @exact_end() or identical(@item_at(at), (old self).item_at(at))
   }
 
-  claim every at: Int { @holds_at(at) == (old self).holds_at(at) }
+  claim @has_holds_of(old self)
 
   @items.push_back(item)
-  @holds.push_back(0)
+  @holds.push_back(Counts {})
   @peak_size = max(@peak_size, @items.size)
 }
 
-pub fn Buffer.hold(edit self, position: Int) {
+pub fn Buffer.hold(edit self, position: Int, kind: Kind) {
   proved require @start <= position <= @exact_end()
   claim @start == old @start and @keeps_items_of(old self)
-  claim every at: Int {
-    @holds_at(at) == (old self).holds_at(at) + Int(at == position)
+  claim every at: Int, of: Kind {
+    @holds_at(at, of) == (old self).holds_at(at, of) + Int(at == position and of == kind)
   }
 
-  @holds[position - @start] += 1
+  @holds[position - @start].of(kind) += 1
 }
 
 // Removes a hold, and drops the items that only it could reach.
-pub fn Buffer.release(edit self, position: Int) {
-  proved require @holds_at(position) > 0
+pub fn Buffer.release(edit self, position: Int, kind: Kind) {
+  proved require @holds_at(position, kind) > 0
   claim @keeps_items_of(old self) and @is_trimmed()
-  claim every at: Int {
-    @holds_at(at) == (old self).holds_at(at) - Int(at == position)
+  claim every at: Int, of: Kind {
+    @holds_at(at, of) == (old self).holds_at(at, of) - Int(at == position and of == kind)
   }
 
-  @holds[position - @start] -= 1
+  @holds[position - @start].of(kind) -= 1
 
   // An importer can't prove that a `while` ends here, since that would take Buffer's claims.
   for _ in 0..@items.size {
-    if @holds[0] > 0 { break }
+    if not @holds[0].is_zero() { break }
     _ = @pop_first()
   }
 }
 
 // Moves a hold past the item at its position, and returns that item. The last hold to pass an item
 // gets the item itself, so a lone reader never copies one.
-pub fn Buffer.pass(edit self, position: Int) -> Item {
-  proved require @is_trimmed() and @holds_at(position) > 0 and position < @exact_end()
+pub fn Buffer.pass(edit self, position: Int, kind: Kind) -> Item {
+  proved require @is_trimmed() and @holds_at(position, kind) > 0 and position < @exact_end()
   claim identical(some(result), (old self).item_at(position))
   claim @keeps_items_of(old self) and @is_trimmed()
-  claim every at: Int {
-    @holds_at(at) == (old self).holds_at(at) - Int(at == position) + Int(at == position + 1)
+  claim every at: Int, of: Kind {
+    @holds_at(at, of)
+      == (old self).holds_at(at, of)
+        - Int(at == position and of == kind)
+        + Int(at == position + 1 and of == kind)
   }
 
   index = position - @start
-  @holds[index] -= 1
-  @holds[index + 1] += 1
-  if @holds[0] == 0 { @pop_first() } else { @items[index] }
+  @holds[index].of(kind) -= 1
+  @holds[index + 1].of(kind) += 1
+  if @holds[0].is_zero() { @pop_first() } else { @items[index] }
+}
+
+// Drops the first item, and moves its lossy holds on to the next, so that they keep what remains.
+pub fn Buffer.drop_oldest(edit self) {
+  spec first = old @start
+  spec moved = (old self).holds_at(first, :lossy)
+
+  proved require @is_trimmed() and @size() > 0 and @holds_at(@start, :ordinary) == 0
+  claim @start == first + 1 and @keeps_items_of(old self) and @is_trimmed()
+  claim every at: Int {
+    @holds_at(at, :ordinary) == (old self).holds_at(at, :ordinary)
+  }
+
+  claim every at: Int {
+    @holds_at(at, :lossy)
+      == if at == first {
+        0
+      } else {
+        (old self).holds_at(at, :lossy) + if at == @start { moved } else { 0 }
+      }
+  }
+
+  @holds[1].lossy += @holds[0].lossy
+  @holds[0].lossy = 0
+  _ = @pop_first()
 }
 
 fn Buffer.pop_first(edit self) -> Item {
-  proved require @items.size > 0 and @holds[0] == 0
+  proved require @items.size > 0 and @holds[0].is_zero()
   claim identical(some(result), (old self).item_at(old @start))
   claim @start == old @start + 1 and @keeps_items_of(old self)
-  claim every at: Int { @holds_at(at) == (old self).holds_at(at) }
+  claim @has_holds_of(old self)
 
   item = @items.pop_front() else panic("the callers know that there's an item")
   @holds.pop_front()
@@ -129,7 +183,7 @@ fn Buffer.pop_first(edit self) -> Item {
 
 // A Deque never shrinks by itself, so one backlog would otherwise cost its memory for good. Each
 // item that this moves has been paid for by three that were dropped.
-fn shrink<Item>(edit items: Deque<Item>, edit holds: Deque<Int>) {
+fn shrink<Item>(edit items: Deque<Item>, edit holds: Deque<Counts>) {
   items.shrink_to_fit()
   holds.shrink_to_fit()
 }
@@ -141,8 +195,18 @@ pub spec fn Buffer.item_at(self, position: Int) -> Item? {
   if @start <= position < @exact_end() { some(@items.items()[position - @start]) } else { none }
 }
 
-pub spec fn Buffer.holds_at(self, position: Int) -> Int {
-  if 0 <= position - @start < @holds.size { @holds.items()[position - @start] } else { 0 }
+pub spec fn Buffer.holds_at(self, position: Int, kind: Kind) -> Int {
+  if not (0 <= position - @start < @holds.size) { return 0 }
+  counts = @holds.items()[position - @start]
+  if kind is :lossy { Int(counts.lossy) } else { Int(counts.ordinary) }
+}
+
+pub spec fn Buffer.is_held_at(self, position: Int) -> Bool {
+  @holds_at(position, :ordinary) > 0 or @holds_at(position, :lossy) > 0
+}
+
+pub spec fn Buffer.has_holds_of(self, before: Buffer<Item>) -> Bool {
+  every at: Int, kind: Kind { @holds_at(at, kind) == before.holds_at(at, kind) }
 }
 
 pub spec fn Buffer.fits(self, limit: Limit?) -> Bool {
@@ -150,7 +214,7 @@ pub spec fn Buffer.fits(self, limit: Limit?) -> Bool {
 }
 
 // Whether every item is within reach of a hold.
-pub spec fn Buffer.is_trimmed(self) -> Bool { @items.size == 0 or @holds_at(@start) > 0 }
+pub spec fn Buffer.is_trimmed(self) -> Bool { @items.size == 0 or @is_held_at(@start) }
 
 // Whether this has the same items as `before`, apart from any that were dropped from the front.
 pub spec fn Buffer.keeps_items_of(self, before: Buffer<Item>) -> Bool {
