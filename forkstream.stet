@@ -2,6 +2,10 @@
 // readers. Each item is pulled once, on demand, and is kept only while a reader or a mark can
 // reach it.
 //
+// A stream can have a limit on the items that it holds. It makes room by dropping those that only
+// lossy readers can reach, and refuses a call that would need more. Every other handle is ordinary,
+// and never loses an item.
+//
 // A call that may need a new item takes `fetch`, which returns the source's next item, or none at
 // its end. If `fetch` fails, the call fails in the same way and no reader moves. A failure isn't
 // the end, so the next call that needs the item asks for it again.
@@ -12,7 +16,7 @@ pub module
 must terminate
 
 import idmap { Id, IdMap }
-import ./internal/buffer as buffers { Buffer }
+import ./internal/buffer as buffers { Buffer, Kind }
 
 // How many items to look past.
 pub type Distance = Int where it >= 0
@@ -31,11 +35,11 @@ pub type Mark<Source: Any, Item> { handle: Handle }
 type Handle { stream_id: Int, id: Id<Entry>, serial: Int }
 
 // What a stream keeps for a live handle.
-type Entry { position: Int, serial: Int }
+type Entry { position: Int, serial: Int, kind: Kind }
 
 // Why a call was refused. A call that's refused changes nothing. But a `fetch` that reads another
 // stream can fail with one of these too, which is passed on like any failed fetch.
-pub type Refusal = released | wrong_stream | full
+pub type Refusal = released | wrong_stream | full | behind
 
 Refusal is Shown {
   fn text(self) -> Text {
@@ -43,6 +47,7 @@ Refusal is Shown {
       :released => "the reader or mark has been released"
       :wrong_stream => "the reader or mark belongs to another stream"
       :full => "the stream would have to hold more items than its limit"
+      :behind => "the lossy reader's next item has been dropped"
     }
   }
 }
@@ -55,11 +60,17 @@ pub unique type Stream<Source: Any, Item: Copy> {
   // Whether `fetch` has returned none. Readers may still have buffered items to read.
   pub readonly is_exhausted: Bool,
   buffer: Buffer<Item>,
-  // Each live handle has an entry, and a hold on its position in the buffer.
+  // Each live handle has an entry, and a hold on its position in the buffer. A reader that's behind
+  // has its hold on the buffer's first item instead, so that a drop needn't visit any entry.
   entries: IdMap<Entry>,
   next_serial: Int,
 }
-  claim every at: Int { @buffer.holds_at(at, :ordinary) == count_at(@entries, at) }
+  claim every at: Int {
+    @buffer.holds_at(at, :ordinary) == ordinary_count(@entries, at)
+  }
+  claim every at: Int {
+    @buffer.holds_at(at, :lossy) == lossy_count(@entries, @buffer.start, at)
+  }
   claim @buffer.is_trimmed()
   claim every entry in @entries.values { entry.serial < @next_serial }
 
@@ -94,11 +105,13 @@ pub unique type Stream<Source: Any, Item: Copy> {
 // handles. Streams that share an id can't tell their handles apart.
 pub fn Stream.new(take source: Source, id: Int) -> (Stream<Source, Item>, Reader<Source, Item>) {
   claim result.0.place(result.1.handle) == 0 and result.0.handle_count() == 1
+  claim result.0.kind(result.1.handle) == :ordinary
   claim result.0.buffer.exact_end() == 0 and not result.0.is_exhausted
   claim result.0.id == id and result.0.limit() is none
 
   var entries = IdMap<Entry>.new()
-  handle = Handle { stream_id: id, id: entries.add(Entry { position: 0, serial: 0 }), serial: 0 }
+  entry_id = entries.add(Entry { position: 0, serial: 0, kind: :ordinary })
+  handle = Handle { stream_id: id, id: entry_id, serial: 0 }
   stream = Stream<Source, Item> {
     id,
     source,
@@ -129,11 +142,11 @@ pub fn Stream.next<Source: Any, Item: Copy, E>(
 
   claim @others_are_as_in(old self, reader.handle) and @live_count() == (old self).live_count()
 
-  position = @position(reader)
+  Entry { position, kind, .. } = @entry_unless_behind(reader)
   if @lacks_room(position, 0) { fail Refusal.full }
   if not @fill(position, 0, fetch) { return none }
   @entries.at(reader.handle.id).position = position + 1
-  @buffer.pass(position, :ordinary)
+  @buffer.pass(position, kind)
 }
 
 // Returns the item that `next` would return after `distance` other calls, or none if the source
@@ -151,23 +164,60 @@ pub fn Stream.peek<Source: Any, Item: Copy, E>(
   claim if fails Refusal(reason) { reason == refusal }
   claim identical(@entries, old @entries)
 
-  position = @position(reader)
+  position = @entry_unless_behind(reader).position
   if @lacks_room(position, distance) { fail Refusal.full }
   if not @fill(position, distance, fetch) { return none }
   @buffer.get(position + distance)
 }
 
-// Returns a new reader at the same place, which then moves independently.
+// Returns a new ordinary reader at the same place, which then moves independently.
 pub fn Stream.fork(edit self, reader: Reader<Source, Item>) -> Reader<Source, Item> fails Refusal {
-  claim fails == ((old self).place(reader.handle) is none)
-  claim if fails Refusal(reason) { reason == (old self).refusal(reader.handle) }
+  claim fails == ((old self).place_refusal(reader) is not none)
+  claim if fails Refusal(reason) { reason == (old self).place_refusal(reader) }
   claim if fails {
     identical(self, old self)
   } else {
-    @opened(old self, result.handle, reader.handle)
+    @opened(old self, result.handle, reader.handle, :ordinary)
   }
 
-  Reader { handle: @open(@position(reader)) }
+  Reader { handle: @open(@entry_unless_behind(reader).position, :ordinary) }
+}
+
+// Returns a new lossy reader at the same place. It keeps its items until the limit needs their
+// room. Once its next item has been dropped, it's refused as `behind` until it's caught up or
+// rewound.
+pub fn Stream.fork_lossy(edit self, reader: Reader<Source, Item>) -> Reader<Source, Item>
+    fails Refusal {
+  claim fails == ((old self).place_refusal(reader) is not none)
+  claim if fails Refusal(reason) { reason == (old self).place_refusal(reader) }
+  claim if fails {
+    identical(self, old self)
+  } else {
+    @opened(old self, result.handle, reader.handle, :lossy)
+  }
+
+  Reader { handle: @open(@entry_unless_behind(reader).position, :lossy) }
+}
+
+// Moves a reader that's behind to the oldest item held, and returns how many items it missed. For
+// any other reader it returns 0.
+pub fn Stream.catch_up(edit self, reader: Reader<Source, Item>) -> Int fails Refusal {
+  spec before = (old self).place(reader.handle)
+
+  claim fails == (before is none)
+  claim if fails Refusal(reason) { reason == (old self).refusal(reader.handle) }
+  claim if not (old self).is_behind(reader.handle) { identical(self, old self) }
+  claim if succeeds and before is some(at) {
+    @place(reader.handle) == at + result and at + result == max(at, @pulled() - @buffered())
+  }
+
+  claim identical(@buffer, old @buffer)
+  claim @others_are_as_in(old self, reader.handle) and @live_count() == (old self).live_count()
+
+  position = @position(reader)
+  if position >= @buffer.start { return 0 }
+  @entries.at(reader.handle.id).position = @buffer.start
+  @buffer.start - position
 }
 
 // Ends a reader, and drops the items that only it could reach.
@@ -181,15 +231,15 @@ pub fn Stream.release(edit self, reader: Reader<Source, Item>) fails Refusal {
 
 // Returns a mark at the reader's place. The items from there on are kept until it's released.
 pub fn Stream.mark(edit self, reader: Reader<Source, Item>) -> Mark<Source, Item> fails Refusal {
-  claim fails == ((old self).place(reader.handle) is none)
-  claim if fails Refusal(reason) { reason == (old self).refusal(reader.handle) }
+  claim fails == ((old self).place_refusal(reader) is not none)
+  claim if fails Refusal(reason) { reason == (old self).place_refusal(reader) }
   claim if fails {
     identical(self, old self)
   } else {
-    @opened(old self, result.handle, reader.handle)
+    @opened(old self, result.handle, reader.handle, :ordinary)
   }
 
-  Mark { handle: @open(@position(reader)) }
+  Mark { handle: @open(@entry_unless_behind(reader).position, :ordinary) }
 }
 
 // Moves a reader to a mark, which may have come from any reader, and may be ahead of this one. The
@@ -205,11 +255,11 @@ pub fn Stream.rewind(edit self, reader: Reader<Source, Item>, mark: Mark<Source,
   claim if succeeds { @place(reader.handle) == (old self).place(mark.handle) }
   claim @others_are_as_in(old self, reader.handle) and @live_count() == (old self).live_count()
 
-  origin = @position(reader)
+  Entry { position, kind, .. } = @entry_of(reader.handle)
   target = @mark_position(mark)
   @entries.at(reader.handle.id).position = target
-  @buffer.hold(target, :ordinary)
-  @buffer.release(origin, :ordinary)
+  @buffer.hold(target, kind)
+  @buffer.release(max(position, @buffer.start), kind)
 }
 
 // Returns a new reader at a mark.
@@ -219,10 +269,10 @@ pub fn Stream.fork_at(edit self, mark: Mark<Source, Item>) -> Reader<Source, Ite
   claim if fails {
     identical(self, old self)
   } else {
-    @opened(old self, result.handle, mark.handle)
+    @opened(old self, result.handle, mark.handle, :ordinary)
   }
 
-  Reader { handle: @open(@mark_position(mark)) }
+  Reader { handle: @open(@mark_position(mark), :ordinary) }
 }
 
 // Ends a mark, and drops the items that only it could reach.
@@ -235,14 +285,19 @@ pub fn Stream.release_mark(edit self, mark: Mark<Source, Item>) fails Refusal {
 }
 
 // Sets the most items that the stream may hold, or removes the limit if it's given none. It's
-// refused as `full` if the handles can reach more items than that.
+// refused as `full` if ordinary handles can reach more items than that. Otherwise it drops the
+// oldest items that don't fit.
 pub fn Stream.set_limit(edit self, limit: Limit?) fails Refusal {
   claim fails == (limit is some(most) and (old self).would_exceed(most, (old self).pulled()))
   claim if fails Refusal(reason) { reason == :full }
   claim if fails { identical(self, old self) } else { @limit() == limit }
   claim identical(@entries, old @entries)
 
-  if limit is some(most) and @buffer.size() > most { fail Refusal.full }
+  if limit is some(most) {
+    if @buffer.has_ordinary_hold_before(@buffer.end() - most) { fail Refusal.full }
+    for _ in most..@buffer.size() { @drop_oldest() }
+  }
+
   @buffer.set_limit(limit)
 }
 
@@ -254,7 +309,7 @@ pub fn Stream.position(self, reader: Reader<Source, Item>) -> Int fails Refusal 
   claim if succeeds { @place(reader.handle) == result } else { @place(reader.handle) is none }
   claim if fails Refusal(reason) { reason == @refusal(reader.handle) }
 
-  @position_of(reader.handle)
+  @entry_of(reader.handle).position
 }
 
 // Returns the position that a reader has after rewinding to the mark.
@@ -262,7 +317,7 @@ pub fn Stream.mark_position(self, mark: Mark<Source, Item>) -> Int fails Refusal
   claim if succeeds { @place(mark.handle) == result } else { @place(mark.handle) is none }
   claim if fails Refusal(reason) { reason == @refusal(mark.handle) }
 
-  @position_of(mark.handle)
+  @entry_of(mark.handle).position
 }
 
 // Returns how many items have been pulled from the source.
@@ -274,12 +329,14 @@ pub fn Stream.pulled_count(self) -> Int {
 
 // Returns how many items the stream is holding.
 pub fn Stream.buffered_count(self) -> Size {
-  // They're all the pulled items that a live handle can reach, and no others.
-  claim every entry in @entries.values { @pulled() - result <= entry.position <= @pulled() } by {
-    proof entry_is_counted(@entries, entry)
+  // They're all the pulled items that an ordinary handle can reach, and none that no handle can.
+  claim every entry in @entries.values {
+    entry.position <= @pulled() and (entry.kind is :lossy or @pulled() - result <= entry.position)
+  } by {
+    proof entry_is_counted(@entries, @buffer.start, entry)
   }
 
-  claim result == 0 or @entries.values.any(entry => entry.position == @pulled() - result)
+  claim result == 0 or @entries.values.any(entry => entry.position <= @pulled() - result)
   claim result == @buffered()
   claim if @limit() is some(limit) { result <= limit }
 
@@ -306,9 +363,13 @@ pub fn Stream.into_parts(take self) -> (Source, List<Item>) {
   (source, buffer.into_list())
 }
 
-fn Stream.position_of(self, handle: Handle) -> Int {
+fn Stream.entry_of(self, handle: Handle) -> Entry {
   claim if succeeds {
-    @place(handle) == result and @buffer.holds_at(result, :ordinary) > 0
+    @place(handle) == result.position and @kind(handle) == result.kind
+  }
+
+  claim if succeeds {
+    @buffer.holds_at(max(result.position, @buffer.start), result.kind) > 0
   }
 
   claim if fails Refusal(reason) { reason == @refusal(handle) }
@@ -316,16 +377,22 @@ fn Stream.position_of(self, handle: Handle) -> Int {
   if handle.stream_id != @id { fail Refusal.wrong_stream }
   entry = @entries.get(handle.id) else fail Refusal.released
   if entry.serial != handle.serial { fail Refusal.released }
-  entry.position
+  entry
 }
 
-fn Stream.open(edit self, position: Int) -> Handle {
-  proved require @buffer.holds_at(position, :ordinary) > 0
+fn Stream.entry_unless_behind(self, reader: Reader<Source, Item>) -> Entry {
+  entry = @entry_of(reader.handle)
+  if entry.position < @buffer.start { fail Refusal.behind }
+  entry
+}
 
-  @buffer.hold(position, :ordinary)
+fn Stream.open(edit self, position: Int, kind: Kind) -> Handle {
+  proved require @buffer.is_held_at(position)
+
+  @buffer.hold(position, kind)
   serial = @next_serial
   @next_serial += 1
-  Handle { stream_id: @id, id: @entries.add(Entry { position, serial }), serial }
+  Handle { stream_id: @id, id: @entries.add(Entry { position, serial, kind }), serial }
 }
 
 fn Stream.close(edit self, handle: Handle) {
@@ -333,9 +400,9 @@ fn Stream.close(edit self, handle: Handle) {
   claim if fails Refusal(reason) { reason == (old self).refusal(handle) }
   claim if fails { identical(self, old self) } else { @closed(old self, handle) }
 
-  _ = @position_of(handle)
+  _ = @entry_of(handle)
   entry = remove_entry(edit @entries, handle.id)
-  @buffer.release(entry.position, :ordinary)
+  @buffer.release(max(entry.position, @buffer.start), entry.kind)
 }
 
 // This is apart from Stream so that it's proved once, and not again for each user's types.
@@ -347,7 +414,12 @@ fn remove_entry(edit entries: IdMap<Entry>, id: Id<Entry>) -> Entry {
   claim entries.size() == before.size() - 1
   claim every other: Id<Entry> { other == id or entries.get(other) == before.get(other) }
   claim every at: Int {
-    count_at(entries, at) == count_at(before, at) - Int(at == result.position)
+    ordinary_count(entries, at) == ordinary_count(before, at) - Int(is_ordinary_at(result, at))
+  }
+
+  claim every start: Int, at: Int {
+    lossy_count(entries, start, at)
+      == lossy_count(before, start, at) - Int(is_lossy_at(result, start, at))
   }
 
   entries.remove(id) else panic("the caller has checked the handle")
@@ -356,11 +428,22 @@ fn remove_entry(edit entries: IdMap<Entry>, id: Id<Entry>) -> Entry {
 // Whether the limit rules out looking `distance` past `position`. An exhausted source has nothing
 // more to make room for.
 fn Stream.lacks_room(self, position: Int, distance: Distance) -> Bool {
-  proved require @buffer.holds_at(position, :ordinary) > 0
+  proved require @buffer.is_held_at(position)
   claim result == @is_full_for(position, distance)
 
   limit = @buffer.limit else return false
-  not @is_exhausted and distance >= limit - (position - @buffer.start)
+  if @is_exhausted { return false }
+
+  // This is how many items the limit leaves room for before `position`.
+  spare = limit - 1 - distance
+  spare < 0 or @buffer.has_ordinary_hold_before(position - spare)
+}
+
+// Drops the oldest item, which leaves behind any lossy readers that were at it.
+fn Stream.drop_oldest(edit self) {
+  proved require @buffered() > 0 and @buffer.holds_at(@buffer.start, :ordinary) == 0
+
+  @buffer.drop_oldest()
 }
 
 // Pulls items until the one that's `distance` past `position` is in the buffer. Returns false if
@@ -373,7 +456,7 @@ internal fn Stream.fill<Source: Any, Item: Copy, E>(
 ) -> Bool fails E {
   spec wanted = position + distance
 
-  proved require @buffer.holds_at(position, :ordinary) > 0 and not @is_full_for(position, distance)
+  proved require @buffer.is_held_at(position) and not @is_full_for(position, distance)
   claim if succeeds and result { wanted < @pulled() } else { @pulled() <= wanted }
   claim if succeeds and not result { @is_exhausted }
 
@@ -388,7 +471,10 @@ internal fn Stream.fill<Source: Any, Item: Copy, E>(
 
     if @is_exhausted { return false }
     match take fetch(edit @source) {
-      some(item) => @buffer.push(item)
+      some(item) => {
+        if @buffer.limit == @buffer.size() { @drop_oldest() }
+        @buffer.push(item)
+      }
       none => @is_exhausted = true
     }
   }
@@ -398,18 +484,45 @@ internal fn Stream.fill<Source: Any, Item: Copy, E>(
 
 // The claims above are written in these terms.
 
-spec fn count_at(entries: IdMap<Entry>, at: Int) -> Int {
-  entries.values.count(entry => entry.position == at)
+spec fn is_ordinary_at(entry: Entry, at: Int) -> Bool {
+  entry.kind is :ordinary and entry.position == at
 }
 
-proof fn entry_is_counted(entries: IdMap<Entry>, entry: Entry) {
-  claim if entries.values.has(entry) { count_at(entries, entry.position) > 0 }
+// Whether a lossy reader has its hold at `at`, in a buffer whose first item is at `start`.
+spec fn is_lossy_at(entry: Entry, start: Int, at: Int) -> Bool {
+  entry.kind is :lossy and max(entry.position, start) == at
+}
+
+spec fn ordinary_count(entries: IdMap<Entry>, at: Int) -> Int {
+  entries.values.count(entry => is_ordinary_at(entry, at))
+}
+
+spec fn lossy_count(entries: IdMap<Entry>, start: Int, at: Int) -> Int {
+  entries.values.count(entry => is_lossy_at(entry, start, at))
+}
+
+proof fn entry_is_counted(entries: IdMap<Entry>, start: Int, entry: Entry) {
+  claim if entries.values.has(entry) {
+    match entry.kind {
+      :ordinary => ordinary_count(entries, entry.position) > 0
+      :lossy => lossy_count(entries, start, max(entry.position, start)) > 0
+    }
+  }
 }
 
 // A handle's position, or none if the stream should refuse it.
 spec fn Stream.place(self, handle: Handle) -> Int? {
   entry = try @entries.get(handle.id)
   if handle.stream_id == @id and handle.serial == entry.serial { entry.position } else { none }
+}
+
+spec fn Stream.kind(self, handle: Handle) -> Kind? {
+  if @place(handle) is none { none } else { @entries.get(handle.id)?.kind }
+}
+
+// Whether the item at a live handle's position has been dropped.
+spec fn Stream.is_behind(self, handle: Handle) -> Bool {
+  @place(handle) is some(position) and position < @buffer.start
 }
 
 // Whether the stream has already made the handle's serial number, and the handle isn't live.
@@ -425,24 +538,29 @@ spec fn Stream.refusal(self, handle: Handle) -> Refusal? {
   if handle.stream_id == @id { :released } else { :wrong_stream }
 }
 
+// Why the stream should refuse a call that starts from a reader's place, or none if it shouldn't.
+spec fn Stream.place_refusal(self, reader: Reader<Source, Item>) -> Refusal? {
+  if @is_behind(reader.handle) { :behind } else { @refusal(reader.handle) }
+}
+
 // Why the stream should refuse to look `distance` past a reader, or none if it shouldn't.
 internal spec fn Stream.read_refusal(
   self,
   reader: Reader<Source, Item>,
   distance: Int,
 ) -> Refusal? {
-  position = @place(reader.handle) else return @refusal(reader.handle)
-  if @is_full_for(position, distance) { :full } else { none }
+  if @place_refusal(reader) is some(reason) { return reason }
+  if @place(reader.handle) is some(at) and @is_full_for(at, distance) { :full } else { none }
 }
 
 spec fn Stream.is_full_for(self, position: Int, distance: Int) -> Bool {
   limit = @buffer.limit else return false
-  not @is_exhausted and @would_exceed(limit, position + distance + 1)
+  not @is_exhausted and (distance + 1 > limit or @would_exceed(limit, position + distance + 1))
 }
 
-// Whether there are more than `limit` items from some handle up to `end`.
+// Whether there are more than `limit` items from some ordinary handle up to `end`.
 spec fn Stream.would_exceed(self, limit: Int, end: Int) -> Bool {
-  @entries.values.any(entry => end - entry.position > limit)
+  @entries.values.any(entry => entry.kind is :ordinary and end - entry.position > limit)
 }
 
 // Whether no handle but this one has been moved, made or released since `before`.
@@ -450,11 +568,19 @@ spec fn Stream.others_are_as_in(self, before: Stream<Source, Item>, handle: Hand
   every other: Handle { other == handle or @place(other) == before.place(other) }
 }
 
-// Whether `handle` was neither live nor released in `before`, and is where `origin` is.
-spec fn Stream.opened(self, before: Stream<Source, Item>, handle: Handle, origin: Handle) -> Bool {
+// Whether `handle` was neither live nor released in `before`, and is now of this kind, where
+// `origin` is.
+spec fn Stream.opened(
+  self,
+  before: Stream<Source, Item>,
+  handle: Handle,
+  origin: Handle,
+  kind: Kind,
+) -> Bool {
   before.place(handle) is none
     and not before.has_released(handle)
     and @place(handle) == before.place(origin)
+    and @kind(handle) == kind
     and @others_are_as_in(before, handle)
     and @live_count() == before.live_count() + 1
 }

@@ -202,6 +202,7 @@ test "a refusal's message says which it is" {
   expect "{Refusal.released}" == "the reader or mark has been released"
   expect "{Refusal.wrong_stream}" == "the reader or mark belongs to another stream"
   expect "{Refusal.full}" == "the stream would have to hold more items than its limit"
+  expect "{Refusal.behind}" == "the lossy reader's next item has been dropped"
 }
 
 test "the source can be taken back, with the items that were only peeked at" {

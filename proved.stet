@@ -108,6 +108,8 @@ pub fn Run.peek(edit self, reader: Reader<Tape, Text>, distance: Distance, jams_
 
 pub type Change =
   | fork(Reader<Tape, Text>)
+  | fork_lossy(Reader<Tape, Text>)
+  | catch_up(Reader<Tape, Text>)
   | release(Reader<Tape, Text>)
   | mark(Reader<Tape, Text>)
   | rewind(Reader<Tape, Text>, Mark<Tape, Text>)
@@ -121,6 +123,8 @@ pub fn Run.change(edit self, change: Change) {
 
   match change {
     :fork(reader) => _ = @stream.fork(reader)
+    :fork_lossy(reader) => _ = @stream.fork_lossy(reader)
+    :catch_up(reader) => _ = @stream.catch_up(reader)
     :release(reader) => @stream.release(reader)
     :mark(reader) => _ = @stream.mark(reader)
     :rewind(reader, mark) => @stream.rewind(reader, mark)
@@ -143,6 +147,7 @@ spec fn uses_handle_of(call: Call, stream: Stream<Tape, Text>) -> Bool {
     :next(reader) | :peek(reader, _) | :position(reader) => stream.reader_place(reader) is not none
     :change(:fork(reader) | :release(reader) | :mark(reader)) =>
       stream.reader_place(reader) is not none
+    :change(:fork_lossy(reader) | :catch_up(reader)) => stream.reader_place(reader) is not none
     :mark_position(mark) | :change(:fork_at(mark) | :release_mark(mark)) =>
       stream.mark_place(mark) is not none
     :change(:rewind(reader, mark)) =>

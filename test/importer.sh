@@ -52,7 +52,7 @@ END
   wrong_stream wrong_stream b end \
   wrong_stream wrong_stream c end
 
-expect_output 3 '0 0' '2 2 2' 3 1 '2 3' 3 <<'END'
+expect_output 3 '0 0' 0 '2 2 2' 3 1 '2 3' 3 <<'END'
 // A user's program, with types that the package's own proofs never see. One stream is the source of
 // another, so its fetch can fail with a Refusal as well as with a failure of its own. It makes every
 // call that there is, so each loop that a user can reach has to be proved to end.
@@ -84,6 +84,9 @@ fn main() {
   inner.rewind(inner_reader, start)
   Console.print("{inner.position(inner_reader)} {inner.mark_position(start)}")
   inner.release(inner.fork(inner.fork_at(start)))
+  lossy = inner.fork_lossy(inner_reader)
+  Console.print("{inner.catch_up(lossy)}")
+  inner.release(lossy)
   inner.release_mark(start)
   Console.print("{inner.pulled_count()} {inner.buffered_count()} {inner.handle_count()}")
 

@@ -51,6 +51,8 @@ fn Marked.expect_to_refuse(edit self, other: Marked) {
   expect @stream.next(other.reader, count_up) fails :wrong_stream
   expect @stream.peek(other.reader, count_up) fails :wrong_stream
   expect @stream.fork(other.reader) fails :wrong_stream
+  expect @stream.fork_lossy(other.reader) fails :wrong_stream
+  expect @stream.catch_up(other.reader) fails :wrong_stream
   expect @stream.release(other.reader) fails :wrong_stream
   expect @stream.mark(other.reader) fails :wrong_stream
   expect @stream.rewind(other.reader, @mark) fails :wrong_stream

@@ -74,3 +74,115 @@ test "a limit can't be below what a handle can reach" {
   stream.set_limit(3)
   expect_reads(edit stream, reader, 0, 9)
 }
+
+test "a lossy reader that's behind is refused until it's caught up, and is told what it missed" {
+  var (stream, reader) = limited(3)
+  lossy = stream.fork_lossy(reader)
+  expect_reads(edit stream, reader, 0, 9)
+  expect stream.buffered_count() == 3 and stream.position(lossy) == 0
+  expect stream.next(lossy, count_up) fails :behind
+  expect stream.peek(lossy, count_up, 5) fails :behind
+  expect stream.mark(lossy) fails :behind
+  expect stream.fork(lossy) fails :behind
+  expect stream.fork_lossy(lossy) fails :behind
+  expect stream.catch_up(lossy) == 7 and stream.catch_up(lossy) == 0
+  expect_reads(edit stream, lossy, 7, 9)
+  expect stream.buffered_count() == 0
+}
+
+data Jammed {}
+
+// Fails in place of giving the item at `jams_at`.
+fn count_up_or_jam(edit counter: Counter, jams_at: Int) -> Int? {
+  if counter.given == jams_at { fail Jammed {} }
+  count_up(edit counter)
+}
+
+test "a failed fetch pushes no item out" {
+  var (stream, reader) = limited(2)
+  lossy = stream.fork_lossy(reader)
+  expect_reads(edit stream, reader, 0, 1)
+  expect stream.next(reader, (edit counter) => count_up_or_jam(edit counter, 2)) fails Jammed {}
+  expect stream.buffered_count() == 2 and stream.catch_up(lossy) == 0
+  expect stream.next(reader, count_up) == 2 and stream.catch_up(lossy) == 1
+}
+
+test "the end of the source pushes no item out" {
+  var (stream, reader) = limited(2, size: 2)
+  lossy = stream.fork_lossy(reader)
+  expect_reads(edit stream, reader, 0, 1)
+  expect stream.next(reader, count_up) is none and stream.next(lossy, count_up) == 0
+}
+
+test "a peek that fails partway keeps what it pulled, and what that pushed out stays dropped" {
+  var (stream, reader) = limited(4)
+  lossy = stream.fork_lossy(reader)
+  expect_reads(edit stream, reader, 0, 3)
+  expect stream.peek(reader, (edit counter) => count_up_or_jam(edit counter, 6), 3) fails Jammed {}
+  expect stream.pulled_count() == 6 and stream.buffered_count() == 4
+  expect stream.catch_up(lossy) == 2
+}
+
+test "a reader that's behind can be rewound, and is still lossy" {
+  var (stream, reader) = limited(3)
+  lossy = stream.fork_lossy(reader)
+  expect_reads(edit stream, reader, 0, 1)
+  mark = stream.mark(reader)
+  expect_reads(edit stream, reader, 2, 4)
+  expect stream.next(reader, count_up) fails :full
+  expect stream.next(lossy, count_up) fails :behind
+  stream.rewind(lossy, mark)
+  expect stream.next(lossy, count_up) == 2
+  stream.release_mark(mark)
+  expect_reads(edit stream, reader, 5, 6)
+  expect stream.catch_up(lossy) == 1 and stream.next(lossy, count_up) == 4
+}
+
+test "a lower limit drops only what no ordinary handle can reach" {
+  var (stream, reader) = limited(none)
+  lossy = stream.fork_lossy(reader)
+  expect_reads(edit stream, reader, 0, 3)
+  _ = stream.mark(reader)
+  expect_reads(edit stream, reader, 4, 5)
+  expect stream.buffered_count() == 6
+  expect stream.set_limit(1) fails :full
+  expect stream.limit() is none and stream.buffered_count() == 6
+  stream.set_limit(2)
+  expect stream.buffered_count() == 2 and stream.catch_up(lossy) == 4
+  stream.set_limit(none)
+  expect_reads(edit stream, reader, 6, 8)
+  expect stream.buffered_count() == 5
+}
+
+test "a reader stays behind when the limit is removed" {
+  var (stream, reader) = limited(1)
+  lossy = stream.fork_lossy(reader)
+  expect_reads(edit stream, reader, 0, 2)
+  stream.set_limit(none)
+  expect_reads(edit stream, reader, 3, 5)
+  expect stream.next(lossy, count_up) fails :behind
+  expect stream.catch_up(lossy) == 2 and stream.next(lossy, count_up) == 2
+}
+
+test "a stream can have only lossy readers, and one pushes out another's items but not its own" {
+  var (stream, reader) = limited(3)
+  lossy = stream.fork_lossy(reader)
+  stalled = stream.fork_lossy(reader)
+  stream.release(reader)
+  expect stream.peek(lossy, count_up, 3) fails :full
+  expect_reads(edit stream, lossy, 0, 4)
+  expect stream.buffered_count() == 3
+  expect stream.next(stalled, count_up) fails :behind
+  stream.release(stalled)
+  expect stream.buffered_count() == 0
+  expect stream.catch_up(stalled) fails :released
+  expect stream.catch_up(Numbers.new(Counter {}, id: 2).1) fails :wrong_stream
+}
+
+test "a fork or a mark of a lossy reader is ordinary" {
+  var (stream, reader) = limited(2)
+  lossy = stream.fork_lossy(reader)
+  expect_reads(edit stream, reader, 0, 1)
+  if each(false, true) { _ = stream.fork(lossy) } else { _ = stream.mark(lossy) }
+  expect stream.next(reader, count_up) fails :full
+}

@@ -6,7 +6,18 @@ type Small = Int where 0 <= it < 8
 
 type SmallLimit = Int where 1 <= it <= 8
 
-type Action = next | peek | fork | release | mark | rewind | fork_at | release_mark | set_limit
+type Action =
+  | next
+  | peek
+  | fork
+  | release
+  | mark
+  | rewind
+  | fork_at
+  | release_mark
+  | set_limit
+  | fork_lossy
+  | catch_up
 
 // Which of a step's handles come from another stream.
 type Foreign = neither | reader | mark | both
@@ -23,7 +34,7 @@ data Step {
   limit: SmallLimit? = none,
 }
 
-type Outcome = item(Text?) | done | refused(Refusal) | jammed
+type Outcome = item(Text?) | missed(Int) | done | refused(Refusal) | jammed
 
 // A released reader or mark has no index.
 type Model {
@@ -33,6 +44,10 @@ type Model {
   // How many of the items have been needed. The end counts as one more.
   needed: Int = 0,
   limit: Int? = none,
+  // Which of the readers are lossy.
+  lossy: Set<Int> = Set(),
+  // The limit has taken every item before this index.
+  dropped: Int = 0,
 }
 
 fn Model.of(size: Size) -> Model {
@@ -43,26 +58,39 @@ fn live_count(places: [Int?]) -> Int { places.count(place => place is not none) 
 
 fn Model.pulled(self) -> Int { min(@needed, @items.size) }
 
-fn Model.earliest(self) -> Int {
-  (@readers + @marks).filter_map(index => index).min() else @pulled()
+fn earliest(places: [Int?]) -> Int? { places.filter_map(index => index).min() }
+
+fn Model.earliest_ordinary(self) -> Int? {
+  ordinary = List.filled_by(@readers.size, at => if @lossy.has(at) { none } else { @readers[at] })
+  earliest(ordinary + @marks)
 }
 
-// The items that have been pulled, from the earliest live reader or mark onward.
-fn Model.reachable(self) -> [Text] { @items[@earliest()..@pulled()] }
+// The items that have been pulled and not dropped, from the earliest live reader or mark onward.
+fn Model.reachable(self) -> [Text] {
+  @items[max(earliest(@readers + @marks) else @pulled(), @dropped)..@pulled()]
+}
 
-fn Model.look(edit self, index: Int, jams_after: Small?) -> Outcome {
+fn Model.drop_to_fit(edit self) {
+  while @limit is some(limit) and @reachable().size > limit { @dropped += 1 }
+}
+
+fn Model.look(edit self, place: Int, distance: Int, jams_after: Small?) -> Outcome {
+  index = place + distance
+  first_kept = min(@earliest_ordinary() else place, place)
   knows_end = @needed > @items.size
-  if @limit is some(limit) and index - @earliest() + 1 > limit and not knows_end {
+  if @limit is some(limit) and index - first_kept + 1 > limit and not knows_end {
     return :refused(:full)
   }
 
   needed = min(index, @items.size) + 1
   if jams_after is some(count) and @needed + count < needed {
     @needed += count
+    @drop_to_fit()
     return :jammed
   }
 
   @needed = max(@needed, needed)
+  @drop_to_fit()
   :item(if index < @items.size { some(@items[index]) } else { none })
 }
 
@@ -71,7 +99,10 @@ fn Model.apply(edit self, step: Step) -> Outcome {
   mark = Int(step.mark) % @marks.size
   if step.action is not (:fork_at | :release_mark | :set_limit) {
     if step.foreign is :reader | :both { return :refused(:wrong_stream) }
-    if @readers[reader] is none { return :refused(:released) }
+    index = @readers[reader] else return :refused(:released)
+    if step.action is :next | :peek | :mark | :fork | :fork_lossy and index < @dropped {
+      return :refused(:behind)
+    }
   }
 
   if step.action is :rewind | :fork_at | :release_mark {
@@ -82,13 +113,13 @@ fn Model.apply(edit self, step: Step) -> Outcome {
   match step.action {
     :next => {
       index = @readers[reader] else panic("it's live")
-      outcome = @look(index, step.jams_after)
+      outcome = @look(index, 0, step.jams_after)
       if outcome is :item(some(_)) { @readers[reader] = index + 1 }
       return outcome
     }
     :peek => {
       index = @readers[reader] else panic("it's live")
-      return @look(index + step.distance, step.jams_after)
+      return @look(index, step.distance, step.jams_after)
     }
     :fork => @readers.push(@readers[reader])
     :release => @readers[reader] = none
@@ -97,8 +128,21 @@ fn Model.apply(edit self, step: Step) -> Outcome {
     :fork_at => @readers.push(@marks[mark])
     :release_mark => @marks[mark] = none
     :set_limit => {
-      if step.limit is some(limit) and limit < @pulled() - @earliest() { return :refused(:full) }
+      kept = @pulled() - (@earliest_ordinary() else @pulled())
+      if step.limit is some(limit) and limit < kept { return :refused(:full) }
       @limit = step.limit
+      @drop_to_fit()
+    }
+    :fork_lossy => {
+      @lossy.add(@readers.size)
+      @readers.push(@readers[reader])
+    }
+    :catch_up => {
+      index = @readers[reader] else panic("it's live")
+      oldest = @pulled() - @reachable().size
+      if index >= oldest { return :missed(0) }
+      @readers[reader] = oldest
+      return :missed(oldest - index)
     }
   }
 
@@ -155,6 +199,8 @@ fn Real.apply(edit self, step: Step, other: Real) -> Outcome {
     :fork_at => @readers.push(@stream.fork_at(mark))
     :release_mark => @stream.release_mark(mark)
     :set_limit => @stream.set_limit(step.limit)
+    :fork_lossy => @readers.push(@stream.fork_lossy(reader))
+    :catch_up => return :missed(@stream.catch_up(reader))
   }
 
   :done
@@ -251,7 +297,15 @@ fn pick(edit rng: random.Rng, places: [Int?]) -> u16 {
 // many marks live, goes on well past the source's end, and then releases every handle.
 fn busy_run(seed: u32, size: Size, crowd: Int, has_limits: Bool = false) -> List<Step> {
   var rng = random.new(seed), model = Model.of(size), steps = List<Step>(), steps_left = 300
-  actions = Action.all[..] + [Action.fork, :mark] + List.filled(24, Action.next)
+
+  // Readers only fall behind while few ordinary handles hold the stream back.
+  favored: List<Action> = if has_limits {
+    [:fork_lossy, :fork_lossy, :catch_up, :release_mark, :release_mark, :release]
+  } else {
+    [:fork, :mark]
+  }
+
+  actions = Action.all[..] + favored + List.filled(24, Action.next)
   while steps_left > 0 {
     step = Step {
       action: actions[rng.below(actions.size)],
@@ -265,8 +319,10 @@ fn busy_run(seed: u32, size: Size, crowd: Int, has_limits: Bool = false) -> List
 
     readers = live_count(model.readers)
     if step.action is :release and readers == 1 { continue }
-    if step.action is :fork | :fork_at and readers == crowd { continue }
+    if step.action is :fork | :fork_at | :fork_lossy and readers == crowd { continue }
     if step.action is :mark and live_count(model.marks) == crowd { continue }
+    is_lossy_read = step.action is :next and model.lossy.has(Int(step.reader))
+    if has_limits and is_lossy_read and rng.below(2) == 0 { continue }
     _ = model.apply(step)
     steps.push(step)
     if model.readers.has(size) { steps_left -= 1 }
@@ -304,6 +360,38 @@ test "it agrees over long runs that are known to reach every kind of outcome" {
   outcomes = steps.map(step => model.apply(step))
   expect outcomes.count(outcome => outcome is :refused(_)) < steps.size / 10
   for kind in [Outcome.jammed, :item(none), :refused(:released), :refused(:wrong_stream)] {
+    expect outcomes.count(outcome => outcome == kind) >= 10
+  }
+}
+
+test "it agrees for every run of three actions by a lossy reader that's behind, or about to be" {
+  step = Step { action: :next, reader: 0, mark: 1, distance: 1, jams_after: none }
+  var steps: List<Step> = [
+    Step { ..step, action: :fork_lossy },
+    Step { ..step, action: :release_mark },
+    Step { ..step, action: :set_limit, limit: 2 },
+  ]
+
+  steps.grow_by(each(2, 3), step)
+  steps.push(Step { ..step, action: :mark })
+  for _ in 0..3 {
+    steps.push(Step { ..step, action: each(Action.all), reader: 1, limit: 1 })
+  }
+
+  steps.grow_by(2, step)
+  steps.push(Step { ..step, action: :catch_up, reader: 1 })
+  expect_agreement(6, steps)
+}
+
+test "it agrees over long runs that are known to fill the stream and leave readers behind" {
+  size = 150
+  steps = busy_run(u32(each(0..4)), size, crowd: each(3, 5), has_limits: true)
+  expect_agreement(size, steps)
+
+  var model = Model.of(size)
+  outcomes = steps.map(step => model.apply(step))
+  expect outcomes.count(outcome => outcome is :missed(count) and count > 0) >= 5
+  for kind in [Outcome.jammed, :item(none), :refused(:full), :refused(:behind)] {
     expect outcomes.count(outcome => outcome == kind) >= 10
   }
 }

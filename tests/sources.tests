@@ -153,6 +153,8 @@ fn use_every_call<Source: Any, Item: Copy, E>(
     stream.rewind(reader, start)
     stream.release(stream.fork(reader))
     stream.release(stream.fork_at(start))
+    stream.release(stream.fork_lossy(reader))
+    _ = stream.catch_up(reader)
     if stream.position(reader) == stream.mark_position(start) { stream.release_mark(start) }
   } catch _ {
     panic("the handles are live, and this fetch doesn't fail")
