@@ -30,12 +30,21 @@ pub type Reader<Source: Any, Item> { handle: Handle }
 // A place in a stream that stays where it is, for readers to come back to.
 pub type Mark<Source: Any, Item> { handle: Handle }
 
+// Two handles are equal if one is a copy of the other.
+Reader is Equal
+Mark is Equal
+
+// An ordinary handle that's as early as any, so that a full stream is waiting for it.
+pub type Blocker<Source: Any, Item> = reader(Reader<Source, Item>) | mark(Mark<Source, Item>)
+
 // A stream numbers its handles in the order that it makes them. An IdMap never repeats an id, but
 // its claims don't say so, and it's the serial number that proves a released handle stays released.
 type Handle { stream_id: Int, id: Id<Entry>, serial: Int }
 
+Handle is Equal
+
 // What a stream keeps for a live handle.
-type Entry { position: Int, serial: Int, kind: Kind }
+type Entry { position: Int, serial: Int, kind: Kind, is_mark: Bool = false }
 
 // Why a call was refused. A call that's refused changes nothing. But a `fetch` that reads another
 // stream can fail with one of these too, which is passed on like any failed fetch.
@@ -239,7 +248,7 @@ pub fn Stream.mark(edit self, reader: Reader<Source, Item>) -> Mark<Source, Item
     @opened(old self, result.handle, reader.handle, :ordinary)
   }
 
-  Mark { handle: @open(@entry_unless_behind(reader).position, :ordinary) }
+  Mark { handle: @open(@entry_unless_behind(reader).position, :ordinary, is_mark: true) }
 }
 
 // Moves a reader to a mark, which may have come from any reader, and may be ahead of this one. The
@@ -303,6 +312,21 @@ pub fn Stream.set_limit(edit self, limit: Limit?) fails Refusal {
 
 // Returns the most items that the stream may hold, or none if there's no limit.
 pub fn Stream.limit(self) -> Limit? { @buffer.limit }
+
+// Returns the ordinary readers and marks that are at the earliest position of any, in the order
+// that they were made. A full stream has no more room until they have all moved on or been
+// released. This is the only call that looks at every handle.
+pub fn Stream.blockers(self) -> List<Blocker<Source, Item>> {
+  earliest_ordinary_ids(@entries).map(id => {
+    entry = @entries.at(id)
+    handle = Handle { stream_id: @id, id, serial: entry.serial }
+    if entry.is_mark {
+      Blocker<Source, Item>.mark(Mark { handle })
+    } else {
+      :reader(Reader { handle })
+    }
+  })
+}
 
 // Returns the index of the reader's next item in the whole sequence, counting from 0.
 pub fn Stream.position(self, reader: Reader<Source, Item>) -> Int fails Refusal {
@@ -386,13 +410,13 @@ fn Stream.entry_unless_behind(self, reader: Reader<Source, Item>) -> Entry {
   entry
 }
 
-fn Stream.open(edit self, position: Int, kind: Kind) -> Handle {
+fn Stream.open(edit self, position: Int, kind: Kind, is_mark: Bool = false) -> Handle {
   proved require @buffer.is_held_at(position)
 
   @buffer.hold(position, kind)
   serial = @next_serial
   @next_serial += 1
-  Handle { stream_id: @id, id: @entries.add(Entry { position, serial, kind }), serial }
+  Handle { stream_id: @id, id: @entries.add(Entry { position, serial, kind, is_mark }), serial }
 }
 
 fn Stream.close(edit self, handle: Handle) {
@@ -423,6 +447,14 @@ fn remove_entry(edit entries: IdMap<Entry>, id: Id<Entry>) -> Entry {
   }
 
   entries.remove(id) else panic("the caller has checked the handle")
+}
+
+fn earliest_ordinary_ids(entries: IdMap<Entry>) -> List<Id<Entry>> {
+  var ids = entries.ids().filter(id => entries.at(id).kind is :ordinary)
+  earliest = ids.map(id => entries.at(id).position).min()
+  ids.retain(id => entries.at(id).position == earliest)
+  ids.sort_by(id => entries.at(id).serial)
+  ids
 }
 
 // Whether the limit rules out looking `distance` past `position`. An exhausted source has nothing

@@ -52,7 +52,7 @@ END
   wrong_stream wrong_stream b end \
   wrong_stream wrong_stream c end
 
-expect_output 3 '0 0' 0 '2 2 2' 3 1 '2 3' 3 <<'END'
+expect_output 3 '0 0' '0 true' '2 2 2' 3 1 '2 3' 3 <<'END'
 // A user's program, with types that the package's own proofs never see. One stream is the source of
 // another, so its fetch can fail with a Refusal as well as with a failure of its own. It makes every
 // call that there is, so each loop that a user can reach has to be proved to end.
@@ -85,7 +85,8 @@ fn main() {
   Console.print("{inner.position(inner_reader)} {inner.mark_position(start)}")
   inner.release(inner.fork(inner.fork_at(start)))
   lossy = inner.fork_lossy(inner_reader)
-  Console.print("{inner.catch_up(lossy)}")
+  is_first = inner.blockers().first() is some(:reader(first)) and first == inner_reader
+  Console.print("{inner.catch_up(lossy)} {is_first}")
   inner.release(lossy)
   inner.release_mark(start)
   Console.print("{inner.pulled_count()} {inner.buffered_count()} {inner.handle_count()}")
@@ -100,8 +101,8 @@ fn main() {
 }
 END
 
-expect_output 'b' 'a' <<'END'
-// Its source and its items borrow.
+expect_output 'b' 'a' 'true true' <<'END'
+// Its source and its items borrow. Its handles can be compared, though its source can't.
 must terminate
 
 import scope/forkstream { Stream }
@@ -114,6 +115,8 @@ fn main() {
   Console.print(stream.peek(reader, next_word, 1) else "the end")
   Console.print(stream.next(reader, next_word) else "the end")
   stream.rewind(reader, start)
+  [:reader(first), :mark(second)] = stream.blockers() else panic("both are at the start")
+  Console.print("{first == reader} {second == start}")
   stream.release(stream.fork(stream.fork_at(start)))
   stream.release_mark(start)
 }

@@ -39,7 +39,10 @@ test "a full stream refuses a read without asking the source, until its earliest
   expect_reads(edit stream, reader, 0, 2)
   expect stream.next(reader, count_up) fails :full
   expect stream.source.asks == 3
-  stream.release_mark(mark)
+  expect stream.blockers() == [:reader(slow), :mark(mark)]
+  [_, :mark(listed)] = stream.blockers() else panic("the second is a mark")
+  stream.release_mark(listed)
+  expect stream.mark_position(mark) fails :released
   expect stream.next(reader, count_up) fails :full
   expect stream.next(slow, count_up) == 0 and stream.next(reader, count_up) == 3
 }
@@ -130,6 +133,7 @@ test "a reader that's behind can be rewound, and is still lossy" {
   mark = stream.mark(reader)
   expect_reads(edit stream, reader, 2, 4)
   expect stream.next(reader, count_up) fails :full
+  expect stream.blockers() == [:mark(mark)]
   expect stream.next(lossy, count_up) fails :behind
   stream.rewind(lossy, mark)
   expect stream.next(lossy, count_up) == 2
@@ -169,6 +173,7 @@ test "a stream can have only lossy readers, and one pushes out another's items b
   lossy = stream.fork_lossy(reader)
   stalled = stream.fork_lossy(reader)
   stream.release(reader)
+  expect stream.blockers().is_empty()
   expect stream.peek(lossy, count_up, 3) fails :full
   expect_reads(edit stream, lossy, 0, 4)
   expect stream.buffered_count() == 3
@@ -185,4 +190,16 @@ test "a fork or a mark of a lossy reader is ordinary" {
   expect_reads(edit stream, reader, 0, 1)
   if each(false, true) { _ = stream.fork(lossy) } else { _ = stream.mark(lossy) }
   expect stream.next(reader, count_up) fails :full
+}
+
+test "blockers are listed in the order they were made, even when they reuse a released one's memory" {
+  var (stream, reader) = limited(none)
+  released = stream.fork(reader)
+  mark = stream.mark(reader)
+  fork = stream.fork(reader)
+  stream.release(released)
+  last = stream.fork_at(mark)
+  expect stream.next(reader, count_up) == 0
+  expect stream.blockers() == [:mark(mark), :reader(fork), :reader(last)]
+  expect last != released
 }

@@ -1,5 +1,5 @@
 // Compares a stream with a fully collected list, in which a reader or a mark is just an index.
-import forkstream { Mark, Reader, Refusal, Stream }
+import forkstream { Blocker, Mark, Reader, Refusal, Stream }
 import random
 
 type Small = Int where 0 <= it < 8
@@ -36,6 +36,9 @@ data Step {
 
 type Outcome = item(Text?) | missed(Int) | done | refused(Refusal) | jammed
 
+// A handle, by its place among the readers or among the marks.
+type Made = reader(Int) | mark(Int)
+
 // A released reader or mark has no index.
 type Model {
   items: List<Text>,
@@ -48,6 +51,7 @@ type Model {
   lossy: Set<Int> = Set(),
   // The limit has taken every item before this index.
   dropped: Int = 0,
+  made: List<Made> = [:reader(0), :mark(0)],
 }
 
 fn Model.of(size: Size) -> Model {
@@ -68,6 +72,14 @@ fn Model.earliest_ordinary(self) -> Int? {
 // The items that have been pulled and not dropped, from the earliest live reader or mark onward.
 fn Model.reachable(self) -> [Text] {
   @items[max(earliest(@readers + @marks) else @pulled(), @dropped)..@pulled()]
+}
+
+fn Model.blockers(self) -> List<Made> {
+  first = @earliest_ordinary() else return []
+  @made.filter(handle => match handle {
+    :reader(at) => not @lossy.has(at) and @readers[at] == first
+    :mark(at) => @marks[at] == first
+  })
 }
 
 fn Model.drop_to_fit(edit self) {
@@ -146,6 +158,8 @@ fn Model.apply(edit self, step: Step) -> Outcome {
     }
   }
 
+  if step.action is :fork | :fork_at | :fork_lossy { @made.push(:reader(@readers.size - 1)) }
+  if step.action is :mark { @made.push(:mark(@marks.size - 1)) }
   :done
 }
 
@@ -181,6 +195,13 @@ fn Real.reader(self, step: Step) -> Reader<Tape, Text> {
 }
 
 fn Real.mark(self, step: Step) -> Mark<Tape, Text> { @marks[Int(step.mark) % @marks.size] }
+
+fn Real.blocker(self, handle: Made) -> Blocker<Tape, Text> {
+  match handle {
+    :reader(at) => :reader(@readers[at])
+    :mark(at) => :mark(@marks[at])
+  }
+}
 
 fn Real.apply(edit self, step: Step, other: Real) -> Outcome {
   reader = if step.foreign is :reader | :both { other.reader(step) } else { @reader(step) }
@@ -234,6 +255,7 @@ fn expect_agreement(size: Size, steps: [Step]) {
     expect real.stream.handle_count() == live_count(model.readers + model.marks)
     expect real.stream.buffered_count() == model.reachable().size
     expect real.stream.limit() == model.limit
+    expect real.stream.blockers() == model.blockers().map(handle => real.blocker(handle))
   }
 
   (tape, buffered) = (take real.stream).into_parts()

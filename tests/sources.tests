@@ -155,6 +155,7 @@ fn use_every_call<Source: Any, Item: Copy, E>(
     stream.release(stream.fork_at(start))
     stream.release(stream.fork_lossy(reader))
     _ = stream.catch_up(reader)
+    if stream.blockers() != [:reader(reader), :mark(start)] { panic("both are at the start") }
     if stream.position(reader) == stream.mark_position(start) { stream.release_mark(start) }
   } catch _ {
     panic("the handles are live, and this fetch doesn't fail")
