@@ -203,3 +203,19 @@ test "blockers are listed in the order they were made, even when they reuse a re
   expect stream.blockers() == [:mark(mark), :reader(fork), :reader(last)]
   expect last != released
 }
+
+// This runs out of time if one of these calls searches the backlog for the earliest ordinary
+// handle.
+test "reading and backtracking are quick, however large a backlog a lossy reader keeps" {
+  size = 200_000
+  var (stream, reader) = limited(size)
+  lossy = stream.fork_lossy(reader)
+  expect_reads(edit stream, reader, 0, size - 1)
+  for number in size..2 * size {
+    mark = stream.mark(lossy)
+    expect stream.next(reader, count_up) fails :full
+    stream.release_mark(mark)
+    expect stream.peek(reader, count_up) == number and stream.next(reader, count_up) == number
+    expect stream.catch_up(lossy) == 1
+  }
+}

@@ -44,6 +44,35 @@ test "a drained backlog gives its memory back" {
   expect count == 12
 }
 
+fn with_lowered_limit(size: Int, limit: Int) -> Numbers {
+  var (stream, reader) = Numbers.new(0, id: 1)
+  _ = stream.fork_lossy(reader)
+  for _ in 0..size { _ = stream.next(reader, count_up) }
+  stream.set_limit(limit)
+  stream
+}
+
+test "a backlog that's dropped by a lower limit gives its memory back" {
+  count = tasks.isolated(limits: tasks.Limits { memory: 6 << 20 }, () => {
+    List.filled_by(12, _ => with_lowered_limit(60_000, 100)).size
+  })
+
+  expect count == 12
+}
+
+// The buffer would have to grow if a peek pulled its items before it made room for them.
+test "a stream that has reached its limit allocates nothing more, even during a long peek" {
+  limit = each(1000, 1024, 5000)
+  var (stream, reader) = Numbers.new(0, id: 1)
+  stream.set_limit(limit)
+  _ = stream.fork_lossy(reader)
+  for _ in 0..limit { _ = stream.next(reader, count_up) }
+  expect sim.bytes_allocated(() => {
+    _ = stream.peek(reader, count_up, limit - 1)
+    for _ in 0..10 * limit { _ = stream.next(reader, count_up) }
+  }) == 0
+}
+
 // Shrinking too often would make a read take time in proportion to the backlog.
 test "a backlog's items are moved only a few times each, as it grows and drains" {
   size = each(10_000, 100_000)
