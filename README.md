@@ -2,7 +2,7 @@
 
 Gives a source that can be read only once unlimited peeking, marks, rewinding and independent
 readers. Each item is pulled once, when it's first needed, and is kept only while a reader or a mark
-can reach it.
+can reach it. On an endless source, you can limit how many are kept.
 
 Add the package with `stet add DIR scope/forkstream`, where DIR is this folder. Then:
 
@@ -34,7 +34,8 @@ fn main() {
 ```
 
 demo/ has a parser that backtracks, and a monitor whose detectors read one sensor at different
-speeds. Build it with `stet build demo/main.stet -o tmp/demo`, and run `tmp/demo`.
+speeds, with a limit and a lossy chart. Build it with `stet build demo/main.stet -o tmp/demo`, and
+run `tmp/demo`.
 
 ## Calls
 
@@ -47,6 +48,10 @@ speeds. Build it with `stet build demo/main.stet -o tmp/demo`, and run `tmp/demo
 | `mark(reader)` | Returns a mark at the reader's place. |
 | `rewind(reader, mark)` | Moves any reader to any mark, backward or forward. The mark stays live. |
 | `release(reader)`, `release_mark(mark)` | Ends a handle, and drops the items that only it could reach. |
+| `set_limit(limit)`, `limit()` | Sets or returns the most items that the stream may hold. It's at least 1, or none for no limit. |
+| `fork_lossy(reader)` | Returns a new reader at that place, whose items are dropped when the limit needs their room. |
+| `catch_up(reader)` | Moves a reader that's behind to the oldest item held, and returns how many it missed, or else 0. |
+| `blockers()` | Lists the earliest ordinary readers and marks, as `:reader(reader)` or `:mark(mark)`. |
 | `position(reader)`, `mark_position(mark)` | Returns the place's index in the whole sequence, from 0. |
 | `pulled_count()`, `buffered_count()`, `handle_count()` | Count the items pulled, the items held and the live handles. |
 | `source`, `is_exhausted` | The source's state, and whether it has reported its end. Both are read-only. |
@@ -55,9 +60,9 @@ speeds. Build it with `stet build demo/main.stet -o tmp/demo`, and run `tmp/demo
 - **Fetching.** `fetch` may use ports, wait or fail. Its failure goes to your call and is never
   wrapped, so you catch your own types. No reader moves, and the next call that needs the item asks
   for it again. So a `fetch` that fails should leave its source ready for another try.
-- **Handles.** A `Reader` or a `Mark` is a small value. A copy of one is the same handle, so use
-  `fork` for a second reader. A call that's given a released one fails with `Refusal.released`, and
-  changes nothing.
+- **Handles.** A `Reader` or a `Mark` is a small value. A copy of one is the same handle, and is
+  `==` to it, so use `fork` for a second reader. A call that's given a released one fails with
+  `Refusal.released`, and changes nothing.
 - **A stream as a source.** If `fetch` reads another stream and is refused, your call fails with
   that `Refusal`, though your own handle is live and items may have been pulled. To tell the two
   apart, have `fetch` catch it and fail with a type of your own.
@@ -68,13 +73,68 @@ speeds. Build it with `stet build demo/main.stet -o tmp/demo`, and run `tmp/demo
   doesn't work for one that has a cleanup or must be finished, so keep such an item in the source,
   and return an id for it.
 - **Cost.** A call takes amortized constant time, plus the items that it pulls or drops, however
-  many handles there are. bench/main.stet measures 8 to 20 ns to read an Int, even with 100,000
-  readers or 10 million items buffered.
+  many handles there are. Only `blockers` looks at them all. Under a limit, a peek or `set_limit`
+  first looks at the items that it would have to drop, even if it then drops none.
+  bench/main.stet measures 8 to 20 ns to read an Int, even with 100,000 readers or 10 million items
+  buffered.
 - **Memory.** Items are dropped once no handle can reach them, and a backlog of over 4,096 items has
   its room freed as it drains. A buffer that has never had more than 4,096 items may keep its room.
   The table of handles may stay as large as it has ever been.
 - **Panics.** `stet prove` rejects a program that says `must not panic` and uses this package, whose
   calls have checks that run and can panic. Say `must only panic explicitly` instead, which passes.
+
+## A limit, and readers that may fall behind
+
+On an endless source, one stalled reader would take all the memory. So set a limit, and make each
+reader that can afford to miss items a *lossy* one. Every other reader or mark is *ordinary*, even if
+it's made from a lossy reader, and never loses an item.
+
+```stet
+import scope/forkstream { Stream }
+
+fn sample(edit count: Int) -> Int? {
+  count += 1
+  count
+}
+
+fn main() {
+  var (stream, alarm) = Stream<Int, Int>.new(0, id: 1)
+  stream.set_limit(3)
+  archive = stream.fork(alarm)      // This has to see every reading, as the alarm does.
+  chart = stream.fork_lossy(alarm)  // This had better miss some than stop the others.
+
+  while stream.position(alarm) < 5 {
+    _ = stream.next(alarm, sample) catch :full {
+      // Nothing has changed. Move or release the handles that are in the way, and try again.
+      if stream.blockers() != [:reader(archive)] { panic("a handle has been forgotten") }
+      Console.print("archived {stream.next(archive, sample) else break}")  // archived 1 and 2
+      continue
+    }
+  }
+
+  // Without this, the chart's read would be refused as `behind`.
+  Console.print("missed {stream.catch_up(chart)}")                // missed 2
+  Console.print("drew {stream.next(chart, sample) else return}")  // drew 3
+}
+```
+
+- **Full.** A read or a peek has to keep every item from the earliest ordinary handle, or from its
+  own reader if that's earlier, through the item that it wants. If that's more than the limit, it
+  fails with `Refusal.full`, without asking the source. A stream that already knows that its source
+  is exhausted gives the end instead. `set_limit` fails in the same way if ordinary handles can reach
+  more held items than the new limit.
+- **What to do then.** `blockers` lists the ordinary handles at the earliest position of any, in the
+  order they were made. They're your own handles, so compare them, read on with them or release
+  them, and try again. Or raise the limit, which is the only cure for a peek whose distance is the
+  limit or more. The list is empty if there are only lossy readers.
+- **Dropping.** A lossy reader keeps its items until their room is needed, for an item that the
+  source has really given or for a lower limit. Then the oldest go, as few as will do. If a peek
+  pulls some items and then its fetch fails, they stay, and those that they pushed out stay dropped.
+- **Behind.** A lossy reader whose next item has been dropped keeps its position, and the items that
+  remain. `next`, `peek`, `mark`, `fork` and `fork_lossy` refuse it with `Refusal.behind`, until it's
+  caught up or rewound. It's still lossy after either.
+- **Which reason.** `released` and `wrong_stream` come before `behind`, which comes before `full`.
+  None of them changes anything.
 
 ## Several streams
 

@@ -25,11 +25,12 @@ example() {
 }
 
 example 1 | expect_output 'item 2' 'item 1' 'item 2' 'item 3' 'item 1' 'item 1'
-example 2 | expect_output include red
+example 2 | expect_output 'archived 1' 'archived 2' 'missed 2' 'drew 3'
+example 3 | expect_output include red
 
 # Three streams from the README's `words_of` each refuse the others' readers, and then read on.
 {
-  example 2 | sed '/^fn main/,$d'
+  example 3 | sed '/^fn main/,$d'
   cat <<'END'
 fn main() {
   var last_id = 0
