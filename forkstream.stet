@@ -151,7 +151,7 @@ pub fn Stream.next<Source: Any, Item: Copy, E>(
 
   claim @others_are_as_in(old self, reader.handle) and @live_count() == (old self).live_count()
 
-  Entry { position, kind, .. } = @entry_unless_behind(reader)
+  Entry { position, kind, .. } = @entry_unless_behind(reader.handle)
   if @lacks_room(position, 0) { fail Refusal.full }
   if not @fill(position, 0, fetch) { return none }
   @entries.at(reader.handle.id).position = position + 1
@@ -173,7 +173,7 @@ pub fn Stream.peek<Source: Any, Item: Copy, E>(
   claim if fails Refusal(reason) { reason == refusal }
   claim identical(@entries, old @entries)
 
-  position = @entry_unless_behind(reader).position
+  position = @entry_unless_behind(reader.handle).position
   if @lacks_room(position, distance) { fail Refusal.full }
   if not @fill(position, distance, fetch) { return none }
   @buffer.get(position + distance)
@@ -181,15 +181,15 @@ pub fn Stream.peek<Source: Any, Item: Copy, E>(
 
 // Returns a new ordinary reader at the same place, which then moves independently.
 pub fn Stream.fork(edit self, reader: Reader<Source, Item>) -> Reader<Source, Item> fails Refusal {
-  claim fails == ((old self).place_refusal(reader) is not none)
-  claim if fails Refusal(reason) { reason == (old self).place_refusal(reader) }
+  claim fails == ((old self).place_refusal(reader.handle) is not none)
+  claim if fails Refusal(reason) { reason == (old self).place_refusal(reader.handle) }
   claim if fails {
     identical(self, old self)
   } else {
     @opened(old self, result.handle, reader.handle, :ordinary)
   }
 
-  Reader { handle: @open(@entry_unless_behind(reader).position, :ordinary) }
+  Reader { handle: @open(@entry_unless_behind(reader.handle).position, :ordinary) }
 }
 
 // Returns a new lossy reader at the same place. It keeps its items until the limit needs their
@@ -197,15 +197,15 @@ pub fn Stream.fork(edit self, reader: Reader<Source, Item>) -> Reader<Source, It
 // rewound.
 pub fn Stream.fork_lossy(edit self, reader: Reader<Source, Item>) -> Reader<Source, Item>
     fails Refusal {
-  claim fails == ((old self).place_refusal(reader) is not none)
-  claim if fails Refusal(reason) { reason == (old self).place_refusal(reader) }
+  claim fails == ((old self).place_refusal(reader.handle) is not none)
+  claim if fails Refusal(reason) { reason == (old self).place_refusal(reader.handle) }
   claim if fails {
     identical(self, old self)
   } else {
     @opened(old self, result.handle, reader.handle, :lossy)
   }
 
-  Reader { handle: @open(@entry_unless_behind(reader).position, :lossy) }
+  Reader { handle: @open(@entry_unless_behind(reader.handle).position, :lossy) }
 }
 
 // Moves a reader that's behind to the oldest item held, and returns how many items it missed. For
@@ -240,32 +240,31 @@ pub fn Stream.release(edit self, reader: Reader<Source, Item>) fails Refusal {
 
 // Returns a mark at the reader's place. The items from there on are kept until it's released.
 pub fn Stream.mark(edit self, reader: Reader<Source, Item>) -> Mark<Source, Item> fails Refusal {
-  claim fails == ((old self).place_refusal(reader) is not none)
-  claim if fails Refusal(reason) { reason == (old self).place_refusal(reader) }
+  claim fails == ((old self).place_refusal(reader.handle) is not none)
+  claim if fails Refusal(reason) { reason == (old self).place_refusal(reader.handle) }
   claim if fails {
     identical(self, old self)
   } else {
     @opened(old self, result.handle, reader.handle, :ordinary)
   }
 
-  Mark { handle: @open(@entry_unless_behind(reader).position, :ordinary, is_mark: true) }
+  Mark { handle: @open(@entry_unless_behind(reader.handle).position, :ordinary, is_mark: true) }
 }
 
 // Moves a reader to a mark, which may have come from any reader, and may be ahead of this one. The
 // mark stays live, so it can be used again.
 pub fn Stream.rewind(edit self, reader: Reader<Source, Item>, mark: Mark<Source, Item>)
     fails Refusal {
-  claim fails == ((old self).place(reader.handle) is none or (old self).place(mark.handle) is none)
-  claim if fails Refusal(reason) {
-    reason == ((old self).refusal(reader.handle) else (old self).refusal(mark.handle))
-  }
+  spec refusal = (old self).refusal(reader.handle) else (old self).place_refusal(mark.handle)
 
+  claim fails == (refusal is not none)
+  claim if fails Refusal(reason) { reason == refusal }
   claim if fails { identical(self, old self) }
   claim if succeeds { @place(reader.handle) == (old self).place(mark.handle) }
   claim @others_are_as_in(old self, reader.handle) and @live_count() == (old self).live_count()
 
   Entry { position, kind, .. } = @entry_of(reader.handle)
-  target = @mark_position(mark)
+  target = @entry_unless_behind(mark.handle).position
   @entries.at(reader.handle.id).position = target
   @buffer.hold(target, kind)
   @buffer.release(max(position, @buffer.start), kind)
@@ -273,15 +272,15 @@ pub fn Stream.rewind(edit self, reader: Reader<Source, Item>, mark: Mark<Source,
 
 // Returns a new reader at a mark.
 pub fn Stream.fork_at(edit self, mark: Mark<Source, Item>) -> Reader<Source, Item> fails Refusal {
-  claim fails == ((old self).place(mark.handle) is none)
-  claim if fails Refusal(reason) { reason == (old self).refusal(mark.handle) }
+  claim fails == ((old self).place_refusal(mark.handle) is not none)
+  claim if fails Refusal(reason) { reason == (old self).place_refusal(mark.handle) }
   claim if fails {
     identical(self, old self)
   } else {
     @opened(old self, result.handle, mark.handle, :ordinary)
   }
 
-  Reader { handle: @open(@mark_position(mark), :ordinary) }
+  Reader { handle: @open(@entry_unless_behind(mark.handle).position, :ordinary) }
 }
 
 // Ends a mark, and drops the items that only it could reach.
@@ -404,8 +403,10 @@ fn Stream.entry_of(self, handle: Handle) -> Entry {
   entry
 }
 
-fn Stream.entry_unless_behind(self, reader: Reader<Source, Item>) -> Entry {
-  entry = @entry_of(reader.handle)
+// A mark of this stream is never behind. But one from a stream with the same id can be taken for a
+// lossy reader that is.
+fn Stream.entry_unless_behind(self, handle: Handle) -> Entry {
+  entry = @entry_of(handle)
   if entry.position < @buffer.start { fail Refusal.behind }
   entry
 }
@@ -570,9 +571,9 @@ spec fn Stream.refusal(self, handle: Handle) -> Refusal? {
   if handle.stream_id == @id { :released } else { :wrong_stream }
 }
 
-// Why the stream should refuse a call that starts from a reader's place, or none if it shouldn't.
-spec fn Stream.place_refusal(self, reader: Reader<Source, Item>) -> Refusal? {
-  if @is_behind(reader.handle) { :behind } else { @refusal(reader.handle) }
+// Why the stream should refuse a call that starts from a handle's place, or none if it shouldn't.
+spec fn Stream.place_refusal(self, handle: Handle) -> Refusal? {
+  if @is_behind(handle) { :behind } else { @refusal(handle) }
 }
 
 // Why the stream should refuse to look `distance` past a reader, or none if it shouldn't.
@@ -581,7 +582,7 @@ internal spec fn Stream.read_refusal(
   reader: Reader<Source, Item>,
   distance: Int,
 ) -> Refusal? {
-  if @place_refusal(reader) is some(reason) { return reason }
+  if @place_refusal(reader.handle) is some(reason) { return reason }
   if @place(reader.handle) is some(at) and @is_full_for(at, distance) { :full } else { none }
 }
 

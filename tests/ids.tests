@@ -86,3 +86,15 @@ test "0, a negative number and the smallest and largest Int are ids like any oth
 test "every call refuses the handles of a stream with any other id" (a_id: Int, b_id: Int) {
   if a_id != b_id { expect_told_apart(a_id, b_id) }
 }
+
+test "a mark from a stream with the same id can't put a reader on an item that has been dropped" {
+  var (a, a_reader) = Numbers.new(0, id: 1)
+  var (b, b_reader) = Numbers.new(0, id: 1)
+  mark = a.mark(a_reader)
+  _ = b.fork_lossy(b_reader)
+  b.set_limit(1)
+  for _ in 0..3 { _ = b.next(b_reader, count_up) }
+  expect b.rewind(b_reader, mark) fails :behind
+  expect b.fork_at(mark) fails :behind
+  expect b.next(b_reader, count_up) == 4
+}
