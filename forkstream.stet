@@ -154,8 +154,11 @@ pub fn Stream.next<Source: Any, Item: Copy, E>(
   Entry { position, kind, .. } = @entry_unless_behind(reader.handle)
   if @lacks_room(position, 0) { fail Refusal.full }
   if not @fill(position, 0, fetch) { return none }
-  @entries.at(reader.handle.id).position = position + 1
-  @buffer.pass(position, kind)
+  move_entry(edit @entries, reader.handle.id, position + 1)
+  spec start = @buffer.start
+  item = @buffer.pass(position, kind)
+  proof trim_moves_no_hold(@entries, start, @buffer.start)
+  item
 }
 
 // Returns the item that `next` would return after `distance` other calls, or none if the source
@@ -225,7 +228,7 @@ pub fn Stream.catch_up(edit self, reader: Reader<Source, Item>) -> Int fails Ref
 
   position = @position(reader)
   if position >= @buffer.start { return 0 }
-  @entries.at(reader.handle.id).position = @buffer.start
+  move_entry(edit @entries, reader.handle.id, @buffer.start)
   @buffer.start - position
 }
 
@@ -265,9 +268,10 @@ pub fn Stream.rewind(edit self, reader: Reader<Source, Item>, mark: Mark<Source,
 
   Entry { position, kind, .. } = @entry_of(reader.handle)
   target = @entry_unless_behind(mark.handle).position
-  @entries.at(reader.handle.id).position = target
+  move_entry(edit @entries, reader.handle.id, target)
   @buffer.hold(target, kind)
   @buffer.release(max(position, @buffer.start), kind)
+  proof trim_moves_no_hold(@entries, old @buffer.start, @buffer.start)
 }
 
 // Returns a new reader at a mark.
@@ -302,8 +306,13 @@ pub fn Stream.set_limit(edit self, limit: Limit?) fails Refusal {
   claim identical(@entries, old @entries)
 
   if limit is some(most) {
-    if @buffer.has_ordinary_hold_before(@buffer.end() - most) { fail Refusal.full }
-    for _ in most..@buffer.size() { @drop_oldest() }
+    if @has_ordinary_before(@buffer.end() - most) { fail Refusal.full }
+    for done in 0..@buffer.size() - most {
+      invariant @buffer.start == old @buffer.start + done and @pulled() == (old self).pulled()
+      invariant @buffer.can_drop_to(@pulled() - most)
+
+      @drop_oldest()
+    }
   }
 
   @buffer.set_limit(limit)
@@ -400,6 +409,7 @@ fn Stream.entry_of(self, handle: Handle) -> Entry {
   if handle.stream_id != @id { fail Refusal.wrong_stream }
   entry = @entries.get(handle.id) else fail Refusal.released
   if entry.serial != handle.serial { fail Refusal.released }
+  proof entry_is_counted(@entries, @buffer.start, entry)
   entry
 }
 
@@ -428,9 +438,35 @@ fn Stream.close(edit self, handle: Handle) {
   _ = @entry_of(handle)
   entry = remove_entry(edit @entries, handle.id)
   @buffer.release(max(entry.position, @buffer.start), entry.kind)
+  proof trim_moves_no_hold(@entries, old @buffer.start, @buffer.start)
 }
 
-// This is apart from Stream so that it's proved once, and not again for each user's types.
+// These are apart from Stream so that they're proved once, and not again for each user's types.
+fn move_entry(edit entries: IdMap<Entry>, id: Id<Entry>, position: Int) {
+  spec before = old entries
+
+  proved require before.has(id)
+  spec from = before.at(id)
+  spec to = Entry { ..from, position }
+
+  claim entries.get(id) == to and entries.size() == before.size()
+  claim every other: Id<Entry> { other == id or entries.get(other) == before.get(other) }
+  claim every entry in entries.values { entry == to or before.values.has(entry) }
+  claim every at: Int {
+    ordinary_count(entries, at)
+      == ordinary_count(before, at) - Int(is_ordinary_at(from, at)) + Int(is_ordinary_at(to, at))
+  }
+
+  claim every start: Int, at: Int {
+    lossy_count(entries, start, at)
+      == lossy_count(before, start, at)
+        - Int(is_lossy_at(from, start, at))
+        + Int(is_lossy_at(to, start, at))
+  }
+
+  entries.at(id).position = position
+}
+
 fn remove_entry(edit entries: IdMap<Entry>, id: Id<Entry>) -> Entry {
   spec before = old entries
 
@@ -447,7 +483,25 @@ fn remove_entry(edit entries: IdMap<Entry>, id: Id<Entry>) -> Entry {
       == lossy_count(before, start, at) - Int(is_lossy_at(result, start, at))
   }
 
-  entries.remove(id) else panic("the caller has checked the handle")
+  entry = entries.remove(id) else panic("the caller has checked the handle")
+  spec index = before.position_of(id)
+  prove entries.values == swap_removed(before.values, index) and entry == before.values[index]
+  prove every start: Int, at: Int {
+    lossy_count(entries, start, at)
+      == lossy_count(before, start, at) - Int(is_lossy_at(entry, start, at))
+  } by {
+    removal_is_counted(before.values, index, other => is_lossy_at(other, start, at))
+    unfold lossy_count
+  }
+
+  prove every at: Int {
+    ordinary_count(entries, at) == ordinary_count(before, at) - Int(is_ordinary_at(entry, at))
+  } by {
+    removal_is_counted(before.values, index, other => is_ordinary_at(other, at))
+    unfold ordinary_count
+  }
+
+  entry
 }
 
 fn earliest_ordinary_ids(entries: IdMap<Entry>) -> List<Id<Entry>> {
@@ -463,19 +517,32 @@ fn earliest_ordinary_ids(entries: IdMap<Entry>) -> List<Id<Entry>> {
 fn Stream.lacks_room(self, position: Int, distance: Distance) -> Bool {
   proved require @buffer.is_held_at(position)
   claim result == @is_full_for(position, distance)
+  claim result or @is_exhausted or @buffer.has_room(position, distance)
 
   limit = @buffer.limit else return false
   if @is_exhausted { return false }
 
   // This is how many items the limit leaves room for before `position`.
   spare = limit - 1 - distance
-  spare < 0 or @buffer.has_ordinary_hold_before(position - spare)
+  spare < 0 or @has_ordinary_before(position - spare)
+}
+
+fn Stream.has_ordinary_before(self, position: Int) -> Bool {
+  proved require position <= @pulled()
+  claim result == is_ordinary_before(@entries, position)
+  claim result == not @buffer.can_drop_to(position)
+
+  proof ordinary_before_is_counted(@entries, position)
+  @buffer.has_ordinary_hold_before(position)
 }
 
 // Drops the oldest item, which leaves behind any lossy readers that were at it.
 fn Stream.drop_oldest(edit self) {
   proved require @buffered() > 0 and @buffer.holds_at(@buffer.start, :ordinary) == 0
+  claim identical(@entries, old @entries) and @next_serial == old @next_serial
+  claim @buffer.has_dropped_one_of(old @buffer)
 
+  proof drop_moves_holds_on(@entries, @buffer.start)
   @buffer.drop_oldest()
 }
 
@@ -489,7 +556,10 @@ internal fn Stream.fill<Source: Any, Item: Copy, E>(
 ) -> Bool fails E {
   spec wanted = position + distance
 
-  proved require @buffer.is_held_at(position) and not @is_full_for(position, distance)
+  proved require @buffer.is_held_at(position)
+  proved require @is_exhausted or @buffer.has_room(position, distance)
+  claim identical(@entries, old @entries) and @next_serial == old @next_serial
+  claim old @buffer.start <= @buffer.start <= position
   claim if succeeds and result { wanted < @pulled() } else { @pulled() <= wanted }
   claim if succeeds and not result { @is_exhausted }
 
@@ -498,18 +568,20 @@ internal fn Stream.fill<Source: Any, Item: Copy, E>(
   claim old @pulled() <= @pulled() <= max(old @pulled(), wanted + 1)
   claim if @is_exhausted and not old @is_exhausted { @pulled() <= wanted }
 
-  // This subtracts, since position + distance could overflow.
-  while @buffer.end() - position <= distance {
-    decreases (Int(not @is_exhausted), wanted - @pulled())
+  // This counts from `position`, since position + distance could overflow. It's a `for` so that an
+  // importer can see that it ends, without Buffer's claims.
+  for ahead in @buffer.end() - position..=distance {
+    invariant @pulled() == position + ahead and @buffer.is_held_at(position)
+    invariant @is_exhausted or @buffer.has_room(position, distance)
 
     if @is_exhausted { return false }
-    match take fetch(edit @source) {
-      some(item) => {
-        if @buffer.limit == @buffer.size() { @drop_oldest() }
-        @buffer.push(item)
-      }
-      none => @is_exhausted = true
+    item = fetch(edit @source) else {
+      @is_exhausted = true
+      return false
     }
+
+    if @buffer.limit == @buffer.size() { @drop_oldest() }
+    @buffer.push(item)
   }
 
   true
@@ -527,11 +599,67 @@ spec fn is_lossy_at(entry: Entry, start: Int, at: Int) -> Bool {
 }
 
 spec fn ordinary_count(entries: IdMap<Entry>, at: Int) -> Int {
+  opaque
   entries.values.count(entry => is_ordinary_at(entry, at))
 }
 
 spec fn lossy_count(entries: IdMap<Entry>, start: Int, at: Int) -> Int {
+  opaque
   entries.values.count(entry => is_lossy_at(entry, start, at))
+}
+
+spec fn is_ordinary_before(entries: IdMap<Entry>, position: Int) -> Bool {
+  entries.values.any(entry => entry.kind is :ordinary and entry.position < position)
+}
+
+proof fn ordinary_before_is_counted(entries: IdMap<Entry>, position: Int) {
+  claim is_ordinary_before(entries, position)
+    == any at: Int { at < position and ordinary_count(entries, at) > 0 }
+
+  prove every entry in entries.values {
+    entry.kind is :lossy or ordinary_count(entries, entry.position) > 0
+  } by {
+    entry_is_counted(entries, 0, entry)
+  }
+}
+
+// Items that nobody holds can go without any lossy reader's hold moving.
+proof fn trim_moves_no_hold(entries: IdMap<Entry>, start: Int, new_start: Int) {
+  require start <= new_start
+  require every at in start..new_start { lossy_count(entries, start, at) == 0 }
+  claim every at: Int {
+    lossy_count(entries, new_start, at) == lossy_count(entries, start, at)
+  }
+
+  prove every entry in entries.values {
+    entry.kind is :ordinary or max(entry.position, start) >= new_start
+  } by {
+    entry_is_counted(entries, start, entry)
+  }
+}
+
+proof fn drop_moves_holds_on(entries: IdMap<Entry>, start: Int) {
+  claim every at: Int {
+    lossy_count(entries, start + 1, at)
+      == if at <= start {
+        0
+      } else {
+        lossy_count(entries, start, at)
+          + if at == start + 1 { lossy_count(entries, start, start) } else { 0 }
+      }
+  }
+}
+
+// What's left of an IdMap's values after a removal, which moves the last one into the gap.
+spec fn swap_removed(values: [Entry], index: Int) -> [Entry] {
+  require 0 <= index < values.size
+
+  values.with_item_at(index, values[values.size - 1])[..values.size - 1]
+}
+
+proof fn removal_is_counted(values: [Entry], index: Int, test: fn(Entry) -> Bool) {
+  require 0 <= index < values.size
+  claim swap_removed(values, index).count(test) == values.count(test) - Int(test(values[index]))
 }
 
 proof fn entry_is_counted(entries: IdMap<Entry>, start: Int, entry: Entry) {
@@ -593,7 +721,7 @@ spec fn Stream.is_full_for(self, position: Int, distance: Int) -> Bool {
 
 // Whether there are more than `limit` items from some ordinary handle up to `end`.
 spec fn Stream.would_exceed(self, limit: Int, end: Int) -> Bool {
-  @entries.values.any(entry => entry.kind is :ordinary and end - entry.position > limit)
+  is_ordinary_before(@entries, end - limit)
 }
 
 // Whether no handle but this one has been moved, made or released since `before`.

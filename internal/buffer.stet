@@ -62,7 +62,7 @@ pub fn Buffer.get(self, position: Int) -> read Item? { @items.get(position - @st
 // on.
 pub fn Buffer.has_ordinary_hold_before(self, position: Int) -> Bool {
   proved require position <= @exact_end()
-  claim result == any at in @start..position { @holds_at(at, :ordinary) > 0 }
+  claim result == not @can_drop_to(position)
 
   for at in @start..position {
     if @holds[at - @start].ordinary > 0 { return true }
@@ -143,23 +143,8 @@ pub inline fn Buffer.pass(edit self, position: Int, kind: Kind) -> Item {
 
 // Drops the first item, and moves its lossy holds on to the next, so that they keep what remains.
 pub fn Buffer.drop_oldest(edit self) {
-  spec first = old @start
-  spec moved = (old self).holds_at(first, :lossy)
-
   proved require @is_trimmed() and @size() > 0 and @holds_at(@start, :ordinary) == 0
-  claim @start == first + 1 and @keeps_items_of(old self) and @is_trimmed()
-  claim every at: Int {
-    @holds_at(at, :ordinary) == (old self).holds_at(at, :ordinary)
-  }
-
-  claim every at: Int {
-    @holds_at(at, :lossy)
-      == if at == first {
-        0
-      } else {
-        (old self).holds_at(at, :lossy) + if at == @start { moved } else { 0 }
-      }
-  }
+  claim @has_dropped_one_of(old self) and @is_trimmed()
 
   @holds[1].lossy += @holds[0].lossy
   @holds[0].lossy = 0
@@ -213,6 +198,29 @@ pub spec fn Buffer.has_holds_of(self, before: Buffer<Item>) -> Bool {
 
 pub spec fn Buffer.fits(self, limit: Limit?) -> Bool {
   if limit is some(most) { @items.size <= most } else { true }
+}
+
+pub spec fn Buffer.can_drop_to(self, position: Int) -> Bool {
+  every at: Int { at >= position or @holds_at(at, :ordinary) == 0 }
+}
+
+// Whether the limit leaves room for the item that's `distance` past `position`, without dropping
+// the one at `position` or any that has an ordinary hold.
+pub spec fn Buffer.has_room(self, position: Int, distance: Int) -> Bool {
+  limit = @limit else return true
+  distance < limit and @can_drop_to(position + distance + 1 - limit)
+}
+
+// Whether this is `before` without its first item, whose lossy holds have moved on to the next.
+pub spec fn Buffer.has_dropped_one_of(self, before: Buffer<Item>) -> Bool {
+  @start == before.start + 1
+    and @keeps_items_of(before)
+    and @holds_at(@start, :lossy)
+      == before.holds_at(before.start, :lossy) + before.holds_at(@start, :lossy)
+    and every at: Int { @holds_at(at, :ordinary) == before.holds_at(at, :ordinary) }
+    and every at: Int {
+      at <= @start or @holds_at(at, :lossy) == before.holds_at(at, :lossy)
+    }
 }
 
 // Whether every item is within reach of a hold.
