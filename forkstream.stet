@@ -89,6 +89,20 @@ pub unique type Stream<Source: Any, Item: Copy> {
   // It keeps its limit until its user sets another.
   claim every method except [set_limit] { @limit() == (old self).limit() }
 
+  // An ordinary handle stays ordinary, and a lossy reader stays lossy.
+  claim every method {
+    every handle: Handle {
+      if (old self).kind(handle) is some(kind) and @kind(handle) is some(now) { now == kind }
+    }
+  }
+
+  // A call that takes an item from a reader takes no more than it must, so it ends at the limit.
+  claim every method except [drop_oldest] {
+    @buffer.start == old @buffer.start
+      or @limit() == @buffered()
+      or not has_behind(@entries, @buffer.start)
+  }
+
   // A released handle is refused for ever.
   claim every method {
     every handle: Handle {
@@ -400,6 +414,7 @@ fn Stream.entry_of(self, handle: Handle) -> Entry {
     @place(handle) == result.position and @kind(handle) == result.kind
   }
 
+  claim if @is_behind(handle) { @kind(handle) == :lossy }
   claim if succeeds {
     @buffer.holds_at(max(result.position, @buffer.start), result.kind) > 0
   }
@@ -560,6 +575,7 @@ internal fn Stream.fill<Source: Any, Item: Copy, E>(
   proved require @is_exhausted or @buffer.has_room(position, distance)
   claim identical(@entries, old @entries) and @next_serial == old @next_serial
   claim old @buffer.start <= @buffer.start <= position
+  claim @buffer.start == old @buffer.start or @limit() == @buffered()
   claim if succeeds and result { wanted < @pulled() } else { @pulled() <= wanted }
   claim if succeeds and not result { @is_exhausted }
 
@@ -608,6 +624,10 @@ spec fn lossy_count(entries: IdMap<Entry>, start: Int, at: Int) -> Int {
   entries.values.count(entry => is_lossy_at(entry, start, at))
 }
 
+spec fn has_behind(entries: IdMap<Entry>, start: Int) -> Bool {
+  entries.values.any(entry => entry.kind is :lossy and entry.position < start)
+}
+
 spec fn is_ordinary_before(entries: IdMap<Entry>, position: Int) -> Bool {
   entries.values.any(entry => entry.kind is :ordinary and entry.position < position)
 }
@@ -627,6 +647,7 @@ proof fn ordinary_before_is_counted(entries: IdMap<Entry>, position: Int) {
 proof fn trim_moves_no_hold(entries: IdMap<Entry>, start: Int, new_start: Int) {
   require start <= new_start
   require every at in start..new_start { lossy_count(entries, start, at) == 0 }
+  claim new_start == start or not has_behind(entries, new_start)
   claim every at: Int {
     lossy_count(entries, new_start, at) == lossy_count(entries, start, at)
   }
@@ -757,6 +778,10 @@ internal spec fn Stream.chosen_id(self) -> Int { @id }
 
 internal spec fn Stream.reader_place(self, reader: Reader<Source, Item>) -> Int? {
   @place(reader.handle)
+}
+
+internal spec fn Stream.is_lossy(self, reader: Reader<Source, Item>) -> Bool {
+  @kind(reader.handle) == :lossy
 }
 
 internal spec fn Stream.mark_place(self, mark: Mark<Source, Item>) -> Int? { @place(mark.handle) }

@@ -48,6 +48,10 @@ spec fn is_item(answer: Text?, items: [Text], index: Int) -> Bool {
   if 0 <= index < items.size { answer == items[index] } else { answer is none }
 }
 
+spec fn is_as_without_limits(stream: Stream<Tape, Text>, reader: Reader<Tape, Text>) -> Bool {
+  stream.limit() is none and not stream.is_lossy(reader)
+}
+
 pub fn Run.new(take items: List<Text>, id: Int) -> (Run, Reader<Tape, Text>) {
   claim result.0.stream.source == Tape { items: old items }
   claim result.0.stream.reader_place(result.1) == 0 and result.0.stream.chosen_id() == id
@@ -62,6 +66,8 @@ pub fn Run.next(edit self, reader: Reader<Tape, Text>, jams_at: Int?) -> Text? {
 
   claim @stream.source.items == before.items
   claim (fails Refusal(_)) == ((old @stream).read_refusal(reader, 0) is not none)
+  claim if fails Refusal(reason) { reason == (old @stream).read_refusal(reader, 0) }
+  claim if is_as_without_limits(old @stream, reader) { (fails Refusal(_)) == (place is none) }
   claim @stream.source.jam_count == before.jam_count + Int(fails Jammed(_))
   claim if fails Jammed(_) {
     jams_at == place
@@ -88,6 +94,7 @@ pub fn Run.peek(edit self, reader: Reader<Tape, Text>, distance: Distance, jams_
 
   claim @stream.source.items == before.items
   claim (fails Refusal(_)) == ((old @stream).read_refusal(reader, distance) is not none)
+  claim if is_as_without_limits(old @stream, reader) { (fails Refusal(_)) == (place is none) }
   claim @stream.source.jam_count == before.jam_count + Int(fails Jammed(_))
   claim if fails Jammed(_) and place is some(position) {
     jams_at == @stream.source.at and before.at <= @stream.source.at <= position + distance
@@ -104,6 +111,25 @@ pub fn Run.peek(edit self, reader: Reader<Tape, Text>, distance: Distance, jams_
   }
 
   @stream.peek(reader, (edit tape) => play(edit tape, jams_at), distance)
+}
+
+// Catching up and then reading always gets past a gap, and every item that it skips is counted. An
+// ordinary reader skips none.
+pub fn Run.read_on(edit self, reader: Reader<Tape, Text>) -> (Int, Text?) {
+  spec before = old @stream
+
+  claim if succeeds and before.reader_place(reader) is some(index) {
+    is_item(result.1, before.source.items, index + result.0)
+      and result.0 >= 0
+      and (result.0 == 0 or before.is_lossy(reader))
+  }
+
+  claim if fails Refusal(reason) and before.reader_place(reader) is not none {
+    reason == :full and before.limit() is not none
+  }
+
+  missed = @stream.catch_up(reader)
+  (missed, @next(reader, none))
 }
 
 pub type Change =
