@@ -323,6 +323,8 @@ pub fn Stream.set_limit(edit self, limit: Limit?) fails Refusal {
     if @has_ordinary_before(@buffer.end() - most) { fail Refusal.full }
     for done in 0..@buffer.size() - most {
       invariant @buffer.start == old @buffer.start + done and @pulled() == (old self).pulled()
+
+      // No ordinary handle can reach an item that's still to be dropped.
       invariant @buffer.can_drop_to(@pulled() - most)
 
       @drop_oldest()
@@ -501,20 +503,6 @@ fn remove_entry(edit entries: IdMap<Entry>, id: Id<Entry>) -> Entry {
   entry = entries.remove(id) else panic("the caller has checked the handle")
   spec index = before.position_of(id)
   prove entries.values == swap_removed(before.values, index) and entry == before.values[index]
-  prove every start: Int, at: Int {
-    lossy_count(entries, start, at)
-      == lossy_count(before, start, at) - Int(is_lossy_at(entry, start, at))
-  } by {
-    removal_is_counted(before.values, index, other => is_lossy_at(other, start, at))
-    unfold lossy_count
-  }
-
-  prove every at: Int {
-    ordinary_count(entries, at) == ordinary_count(before, at) - Int(is_ordinary_at(entry, at))
-  } by {
-    removal_is_counted(before.values, index, other => is_ordinary_at(other, at))
-    unfold ordinary_count
-  }
 
   entry
 }
@@ -588,6 +576,8 @@ internal fn Stream.fill<Source: Any, Item: Copy, E>(
   // importer can see that it ends, without Buffer's claims.
   for ahead in @buffer.end() - position..=distance {
     invariant @pulled() == position + ahead and @buffer.is_held_at(position)
+
+    // So if the buffer is at its limit, only lossy readers other than this one hold its first item.
     invariant @is_exhausted or @buffer.has_room(position, distance)
 
     if @is_exhausted { return false }
@@ -638,8 +628,6 @@ proof fn ordinary_before_is_counted(entries: IdMap<Entry>, position: Int) {
 
   prove every entry in entries.values {
     entry.kind is :lossy or ordinary_count(entries, entry.position) > 0
-  } by {
-    entry_is_counted(entries, 0, entry)
   }
 }
 
@@ -676,11 +664,6 @@ spec fn swap_removed(values: [Entry], index: Int) -> [Entry] {
   require 0 <= index < values.size
 
   values.with_item_at(index, values[values.size - 1])[..values.size - 1]
-}
-
-proof fn removal_is_counted(values: [Entry], index: Int, test: fn(Entry) -> Bool) {
-  require 0 <= index < values.size
-  claim swap_removed(values, index).count(test) == values.count(test) - Int(test(values[index]))
 }
 
 proof fn entry_is_counted(entries: IdMap<Entry>, start: Int, entry: Entry) {
