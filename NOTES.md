@@ -12,8 +12,8 @@ None.
    that a limit has taken from lossy readers. It takes the oldest, as few as will do, and only when
    the source has given a new item or a lower limit is set.
 5. A released handle is refused for ever, and using it changes nothing.
-6. A failed fetch loses no item and moves no reader. The items that a peek pulled before it stay, and
-   any that they pushed out stay dropped.
+6. A failed fetch loses no item and moves no reader. The items that a peek pulled before it stay,
+   and any that they pushed out stay dropped.
 7. The memory of a backlog of over 4,096 items is given back as it drains.
 8. A source can have any type, and an item any type that can be copied.
 9. No stream can be made without its user choosing an id.
@@ -23,7 +23,8 @@ None.
     fetched.
 12. No reader misses an item unawares. An ordinary handle never loses one, and a lossy reader gets
     nothing past a gap until it's rewound, or caught up and told exactly how many it missed.
-13. A stream with no limit never refuses a call as `full`, and drops nothing that a handle can reach.
+13. A stream with no limit never refuses a call as `full`, and drops nothing that a handle can
+    reach.
 14. A call that's refused changes nothing, and doesn't ask the source.
 15. Only the list of who is in the way takes longer when there are more handles. A read doesn't slow
     down as the backlog grows.
@@ -41,8 +42,8 @@ None.
   `full`, unless the stream already knows that its source is exhausted.
 - A lossy reader can be forked from any reader. Every other handle is ordinary, even one that's made
   from a lossy reader.
-- A lossy reader whose next item has been dropped is behind. It keeps its position and the items that
-  remain. Reading, peeking, marking and both kinds of fork refuse it as `behind`.
+- A lossy reader whose next item has been dropped is behind. It keeps its position and the items
+  that remain. Reading, peeking, marking and both kinds of fork refuse it as `behind`.
 - Catching up moves a reader that's behind to the oldest item held, and returns how many it missed.
   For any other reader it returns 0 and changes nothing.
 - Raising or removing the limit leaves a reader that's behind as it is.

@@ -76,7 +76,8 @@ run `tmp/demo`.
   many handles there are. Only `blockers` looks at them all. Under a limit, a peek or `set_limit`
   first looks at the items that it would have to drop, even if it then drops none.
   bench/main.stet measures 8 to 20 ns to read an Int, even with 100,000 readers or 10 million items
-  buffered.
+  buffered. Time a program that's built, since `stet run` checks the whole table of handles each
+  time that one is made.
 - **Memory.** Items are dropped once no handle can reach them, and a backlog of over 4,096 items has
   its room freed as it drains. A buffer that has never had more than 4,096 items may keep its room.
   The table of handles may stay as large as it has ever been.
@@ -86,8 +87,8 @@ run `tmp/demo`.
 ## A limit, and readers that may fall behind
 
 On an endless source, one stalled reader would take all the memory. So set a limit, and make each
-reader that can afford to miss items a *lossy* one. Every other reader or mark is *ordinary*, even if
-it's made from a lossy reader, and never loses an item.
+reader that can afford to miss items a *lossy* one. Every other reader or mark is *ordinary*, even
+if it's made from a lossy reader, and never loses an item.
 
 ```stet
 import scope/forkstream { Stream }
@@ -121,8 +122,8 @@ fn main() {
 - **Full.** A read or a peek has to keep every item from the earliest ordinary handle, or from its
   own reader if that's earlier, through the item that it wants. If that's more than the limit, it
   fails with `Refusal.full`, without asking the source. A stream that already knows that its source
-  is exhausted gives the end instead. `set_limit` fails in the same way if ordinary handles can reach
-  more held items than the new limit.
+  is exhausted gives the end instead. `set_limit` fails in the same way if ordinary handles can
+  reach more held items than the new limit.
 - **What to do then.** `blockers` lists the ordinary handles at the earliest position of any, in the
   order they were made. They're your own handles, so compare them, read on with them or release
   them, and try again. Or raise the limit, which is the only cure for a peek whose distance is the
@@ -131,8 +132,8 @@ fn main() {
   source has really given or for a lower limit. Then the oldest go, as few as will do. If a peek
   pulls some items and then its fetch fails, they stay, and those that they pushed out stay dropped.
 - **Behind.** A lossy reader whose next item has been dropped keeps its position, and the items that
-  remain. `next`, `peek`, `mark`, `fork` and `fork_lossy` refuse it with `Refusal.behind`, until it's
-  caught up or rewound. It's still lossy after either.
+  remain. `next`, `peek`, `mark`, `fork` and `fork_lossy` refuse it with `Refusal.behind`, until
+  it's caught up or rewound. It's still lossy after either.
 - **Which reason.** `released` and `wrong_stream` come before `behind`, which comes before `full`.
   None of them changes anything.
 
@@ -171,18 +172,28 @@ Don't use an included file's depth as its id, since the next file at that depth 
 
 These hold after any calls in any order:
 
-- A read or a peek returns the item that a fully collected list has at that place, and none only past
-  its end.
+- A read or a peek returns the item that a fully collected list has at that place, and none only
+  past its end.
 - Each item is pulled once, and only when a read or a peek needs it. An exhausted source is never
   asked again.
-- The buffer has every pulled item from the earliest live reader or mark onward, and no others.
+- The buffer has every pulled item that an ordinary handle can reach, and none from before the
+  earliest live reader or mark.
+- The buffer never has more items than the limit, even during a peek. The item that has just been
+  fetched goes in once there's room. Only `set_limit` changes the limit.
+- A call that takes an item from a lossy reader leaves the buffer exactly at its limit. So none is
+  taken early, and none is taken by a call on a stream with no limit.
 - A read moves its reader by one item, a rewind moves it to the mark, and a new handle starts where
   it was made. No call moves any other handle.
-- A failed fetch fails the call at once, with no second try. It moves no reader and loses no item.
+- Only `fork_lossy` makes a lossy handle, no handle changes its kind, and only a lossy one can be
+  behind. Catching up moves it to the oldest item held, and returns exactly how many it skipped. For
+  a reader that isn't behind, it returns 0 and changes nothing.
+- A failed fetch fails the call at once, with no second try. It moves no reader, and loses no item
+  apart from any that the same peek had already pushed out.
 - A released handle is refused for ever, and no new handle equals one that's live or released.
-- A stream refuses a call exactly when a handle isn't live in it, and then changes nothing. The
-  reason is `wrong_stream` if the handle has another stream's id, and otherwise `released`. This
-  doesn't cover a `Refusal` that comes from `fetch`, or a handle from a stream with the same id.
+- A stream refuses a call exactly when a handle isn't live in it, or the rules above call for
+  `behind` or `full`, in that order, and then changes nothing. A handle that isn't live gets
+  `wrong_stream` if it has another stream's id, and otherwise `released`. This doesn't cover a
+  `Refusal` that comes from `fetch`, or a handle from a stream with the same id.
 - A stream keeps the id that it was given. A handle that works in a stream with another id is
   refused by every call, and reads, moves and releases nothing.
 - `pulled_count` is how many items the source has given, and `buffered_count` is how many the buffer
@@ -198,16 +209,19 @@ at any item.
 
 ## What's checked at run time
 
-Indexes and sums are, and so is that a peek's distance isn't negative. A check that fails panics.
+Indexes and sums are, and so is that a peek's distance isn't negative and that a limit is at least
+1. A check that fails panics.
 
 ## What's only tested
 
-- **Memory** (tests/memory.tests). A drained backlog's memory is given back, steady backtracking
-  allocates nothing, and the last reader of an item doesn't copy it. It's proved that the buffer's
-  record of its peak size stays within 4,096 items or about four times what it holds, but not that
-  resetting that record frees anything.
+- **Memory** (tests/memory.tests). A backlog's memory is given back when it drains or a lower limit
+  drops it. Steady backtracking allocates nothing, and nor does a buffer that has reached its limit.
+  The last reader of an item doesn't copy it. It's proved that the buffer's record of its peak size
+  stays within 4,096 items or about four times what it holds, but not that resetting that record
+  frees anything.
 - **That calls don't panic.** tests/model.tests compares the stream with a collected list, over runs
-  with failed fetches, released handles and another stream's handles.
+  with failed fetches, limits, lossy readers, released handles and another stream's handles.
+- **Which handles `blockers` lists,** and their order. Those runs check the list after every call.
 - **Other sources** (tests/sources.tests): those that use ports, never end, borrow, can't be copied,
   must be finished or are streams themselves.
 - **That the user chooses every id** (test/ids.sh). Each public function that returns a stream takes
@@ -217,4 +231,6 @@ Indexes and sums are, and so is that a peek's distance isn't negative. A check t
   stream, changing its source or the text that it borrows, or using a handle of another type doesn't
   compile.
 
-Speed was measured by hand. One test checks that backtracking isn't slowed by a large backlog.
+Speed was measured by hand. Two tests check that reading and backtracking aren't slowed by a large
+backlog. test/large.sh reads 3 million lines past 100,000 stalled lossy readers with a limit of
+1,000, which takes about 0.2 s and 6 MB.
