@@ -23,8 +23,8 @@ None.
     fetched.
 12. No reader misses an item unawares. An ordinary handle never loses one, and a lossy reader gets
     nothing past a gap until it's rewound, or caught up and told exactly how many it missed.
-13. A stream with no limit never refuses a call as `full`, and drops nothing that a handle can
-    reach.
+13. While a stream has no limit, no read or peek is refused as `full`, and nothing that a handle can
+    reach is dropped.
 14. A call that's refused changes nothing, and doesn't ask the source.
 15. Only the list of who is in the way takes longer when there are more handles. A read doesn't slow
     down as the backlog grows.
@@ -35,18 +35,7 @@ None.
   dropped. To keep them, call `into_parts` instead.
 - A reader that reads past the end stays at the end.
 - If `rewind` could refuse both of its handles, it gives the reader's reason.
-- A stream starts with no limit. One of at least 1 item can be set, changed or removed at any time.
-  A limit below the number of held items that ordinary handles can reach is refused as `full`.
-- A read or a peek has to keep every item from the earliest ordinary handle, or from its own reader
-  if that's earlier, through the item that it wants. If that's more than the limit, it's refused as
-  `full`, unless the stream already knows that its source is exhausted.
-- A lossy reader can be forked from any reader. Every other handle is ordinary, even one that's made
-  from a lossy reader.
-- A lossy reader whose next item has been dropped is behind. It keeps its position and the items
-  that remain. Reading, peeking, marking and both kinds of fork refuse it as `behind`.
-- Catching up moves a reader that's behind to the oldest item held, and returns how many it missed.
-  For any other reader it returns 0 and changes nothing.
 - Raising or removing the limit leaves a reader that's behind as it is.
-- `released` and `wrong_stream` come before `behind`, which comes before `full`.
-- The list of who is in the way has the ordinary readers and marks at the earliest position of any
-  ordinary handle, in the order they were made, whether or not the stream is full.
+- `blockers` gives its list whether or not the stream is full, or has a limit at all.
+- A mark from a stream with the same id can be taken for a lossy reader. If that reader is behind,
+  `rewind` and `fork_at` refuse the mark as `behind`.

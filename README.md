@@ -86,9 +86,9 @@ run `tmp/demo`.
 
 ## A limit, and readers that may fall behind
 
-On an endless source, one stalled reader would take all the memory. So set a limit, and make each
-reader that can afford to miss items a *lossy* one. Every other reader or mark is *ordinary*, even
-if it's made from a lossy reader, and never loses an item.
+On an endless source, one stalled reader would take all the memory. A stream starts with no limit,
+so set one, and make each reader that can afford to miss items a *lossy* one. Every other reader or
+mark is *ordinary*, even if it's made from a lossy reader, and never loses an item.
 
 ```stet
 import scope/forkstream { Stream }
@@ -181,7 +181,7 @@ These hold after any calls in any order:
 - The buffer never has more items than the limit, even during a peek. The item that has just been
   fetched goes in once there's room. Only `set_limit` changes the limit.
 - A call that takes an item from a lossy reader leaves the buffer exactly at its limit. So none is
-  taken early, and none is taken by a call on a stream with no limit.
+  taken early, and none while there's no limit.
 - A read moves its reader by one item, a rewind moves it to the mark, and a new handle starts where
   it was made. No call moves any other handle.
 - Only `fork_lossy` makes a lossy handle, no handle changes its kind, and only a lossy one can be
