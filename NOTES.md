@@ -1,7 +1,12 @@
 # Notes
 
 ## Open questions about the spec
-None.
+- Should a batch be able to exceed the limit? Its ticket says that the largest count reads all
+  that's left, and doesn't mention a full stream or a failed fetch. A batch has to keep its items in
+  the stream until it has them all, or a failed fetch would lose them (rule 6), and they have to fit
+  the limit (rule 11). So for now it's refused as `full` just when a peek at its last item would be.
+  That includes a count over the limit, even for a lone reader whose single reads would all work,
+  unless the stream already knows that its source is exhausted.
 
 ## Rules that must always hold
 1. Every reader sees the items that it would see in a fully collected list, however reads, forks and
@@ -12,22 +17,28 @@ None.
    that a limit has taken from lossy readers. It takes the oldest, as few as will do, and only when
    the source has given a new item or a lower limit is set.
 5. A released handle is refused for ever, and using it changes nothing.
-6. A failed fetch loses no item and moves no reader. The items that a peek pulled before it stay,
-   and any that they pushed out stay dropped.
+6. A failed fetch loses no item and moves no reader. The items that a peek or a batch pulled before
+   it stay, and any that they pushed out stay dropped.
 7. The memory of a backlog of over 4,096 items is given back as it drains.
 8. A source can have any type, and an item any type that can be copied.
 9. No stream can be made without its user choosing an id.
 10. A handle from a stream with another id is always refused, and never reads, moves or releases
     anything.
-11. A stream never holds more items than its limit, even during a long peek, apart from the one just
-    fetched.
+11. A stream never holds more items than its limit, even during a long peek or a batch, apart from
+    the one just fetched.
 12. No reader misses an item unawares. An ordinary handle never loses one, and a lossy reader gets
     nothing past a gap until it's rewound, or caught up and told exactly how many it missed.
-13. While a stream has no limit, no read or peek is refused as `full`, and nothing that a handle can
-    reach is dropped.
+13. While a stream has no limit, no read, batch or peek is refused as `full`, and nothing that a
+    handle can reach is dropped.
 14. A call that's refused changes nothing, and doesn't ask the source.
 15. Only the list of who is in the way takes longer when there are more handles. A read doesn't slow
     down as the backlog grows.
+16. Batches and single reads, mixed in any way, give a reader the same items in the same order as
+    single reads alone.
+17. A batch is shorter than its count only when the source has ended, and never because the stream
+    is full or a fetch has failed.
+18. A batch asks the source for nothing past its last item. Its time and memory depend on the items
+    that it gives, and not on its count.
 
 ## Other rules
 - Releasing a handle twice is refused, like any other use of a released one.
