@@ -21,6 +21,9 @@ import ./internal/buffer as buffers { Buffer, Kind }
 // How many items to look past.
 pub type Distance = Int where it >= 0
 
+// How many items to read.
+pub type Count = Int where it >= 0
+
 // The most items that a stream may hold, which is at least 1.
 pub type Limit = buffers.Limit
 
@@ -115,8 +118,8 @@ pub unique type Stream<Source: Any, Item: Copy> {
     if old @is_exhausted { @is_exhausted and identical(@source, old @source) }
   }
 
-  // Only a read or a peek touches the source.
-  claim every method except [next, peek, fill] {
+  // Only a read, a batch or a peek touches the source.
+  claim every method except [next, next_batch, peek, fill] {
     identical(@source, old @source)
       and @is_exhausted == old @is_exhausted
       and @pulled() == (old self).pulled()
@@ -173,6 +176,25 @@ pub fn Stream.next<Source: Any, Item: Copy, E>(
   item = @buffer.pass(position, kind)
   proof trim_moves_no_hold(@entries, start, @buffer.start)
   item
+}
+
+// Returns the reader's next `count` items and moves past them. The list is only shorter if the
+// source ends first. It's refused as `full` if the limit leaves no room for `count` items at once.
+pub fn Stream.next_batch<Source: Any, Item: Copy, E>(
+  edit self,
+  reader: Reader<Source, Item>,
+  fetch: fn(edit Source) -> Item? fails E,
+  count: Count,
+) -> List<Item> fails Refusal | E {
+  Entry { position, kind, .. } = @entry_unless_behind(reader.handle)
+  if count == 0 { return [] }
+
+  // Every item is pulled before the reader passes any, or a failed fetch would lose those it had
+  // passed.
+  if @lacks_room(position, count - 1) { fail Refusal.full }
+  size = if @fill(position, count - 1, fetch) { count } else { @buffer.end() - position }
+  move_entry(edit @entries, reader.handle.id, position + size)
+  @buffer.pass_batch(position, size, kind)
 }
 
 // Returns the item that `next` would return after `distance` other calls, or none if the source

@@ -141,6 +141,14 @@ pub inline fn Buffer.pass(edit self, position: Int, kind: Kind) -> Item {
   if @holds[0].is_zero() { @pop_first() } else { @items[index] }
 }
 
+// Moves a hold past `count` items, and returns them.
+pub fn Buffer.pass_batch(edit self, position: Int, count: Int, kind: Kind) -> List<Item> {
+  var items = List<Item>()
+  items.reserve(count)
+  for done in 0..count { items.push(@pass(position + done, kind)) }
+  items
+}
+
 // Drops the first item, and moves its lossy holds on to the next, so that they keep what remains.
 pub fn Buffer.drop_oldest(edit self) {
   proved require @is_trimmed() and @size() > 0 and @holds_at(@start, :ordinary) == 0

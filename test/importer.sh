@@ -53,7 +53,7 @@ END
   wrong_stream wrong_stream b end \
   wrong_stream wrong_stream c end
 
-expect_output 3 '0 0' '0 true' '2 2 2' 3 1 '2 3' 3 <<'END'
+expect_output 3 '1 2' '0 0' '0 true' '2 2 2' 3 1 '2 3' 3 <<'END'
 // A user's program, with types that the package's own proofs never see. One stream is the source of
 // another, so its fetch can fail with a Refusal as well as with a failure of its own. It makes every
 // call that there is, so each loop that a user can reach has to be proved to end.
@@ -82,6 +82,7 @@ fn main() {
   Console.print("{inner.limit() else 0}")
   start = inner.mark(inner_reader)
   _ = inner.peek(inner_reader, sample, 1)
+  Console.print(inner.next_batch(inner_reader, sample, 2).map(reading => reading.label).join(" "))
   inner.rewind(inner_reader, start)
   Console.print("{inner.position(inner_reader)} {inner.mark_position(start)}")
   inner.release(inner.fork(inner.fork_at(start)))
@@ -102,7 +103,7 @@ fn main() {
 }
 END
 
-expect_output 'b' 'a' 'true true' <<'END'
+expect_output 'b' 'a' 'b c' 'true true' <<'END'
 // Its source and its items borrow. Its handles can be compared, though its source can't.
 must terminate
 
@@ -115,6 +116,7 @@ fn main() {
   start = stream.mark(reader)
   Console.print(stream.peek(reader, next_word, 1) else "the end")
   Console.print(stream.next(reader, next_word) else "the end")
+  Console.print(stream.next_batch(reader, next_word, 5).join(" "))
   stream.rewind(reader, start)
   [:reader(first), :mark(second)] = stream.blockers() else panic("both are at the start")
   Console.print("{first == reader} {second == start}")

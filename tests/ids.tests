@@ -49,6 +49,7 @@ fn Marked.new(count: Int, id: Int) -> Marked {
 
 fn Marked.expect_to_refuse(edit self, other: Marked) {
   expect @stream.next(other.reader, count_up) fails :wrong_stream
+  expect @stream.next_batch(other.reader, count_up, 2) fails :wrong_stream
   expect @stream.peek(other.reader, count_up) fails :wrong_stream
   expect @stream.fork(other.reader) fails :wrong_stream
   expect @stream.fork_lossy(other.reader) fails :wrong_stream

@@ -61,6 +61,14 @@ test "a source and its items can borrow, as an iterator over a text's words does
   expect stream.into_parts().1 == ["let", "x", "="]
 }
 
+test "a batch of borrowed items can be kept while the stream reads on" {
+  text = "let x = ".repeat(2)
+  var (stream, reader) = Stream<WordParts, Str>.new(text.words(), id: 1)
+  first = stream.next_batch(reader, (edit words) => words.next(), 2)
+  second = stream.next_batch(reader, (edit words) => words.next(), 2)
+  expect first == ["let", "x"] and second == ["=", "let"]
+}
+
 unique type Cursor { row_count: Int = 0 } must finish
 
 fn next_row(edit cursor: Cursor) -> Int? {
@@ -150,6 +158,7 @@ fn use_every_call<Source: Any, Item: Copy, E>(
     start = stream.mark(reader)
     _ = stream.next(reader, fetch)
     _ = stream.peek(reader, fetch)
+    _ = stream.next_batch(reader, fetch, 1)
     stream.rewind(reader, start)
     stream.release(stream.fork(reader))
     stream.release(stream.fork_at(start))

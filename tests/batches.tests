@@ -1,0 +1,157 @@
+// Reads several items in one call.
+import forkstream { Reader, Stream }
+import sim
+import tasks
+
+// Gives 0 to 6, counts how often it's asked, and fails once in place of giving `jams_at`.
+data Counter { given: Int = 0, asks: Int = 0, jams_at: Int? = none }
+data Jammed {}
+
+type Numbers = Stream<Counter, Int>
+
+fn count_up(edit counter: Counter) -> Int? {
+  counter.asks += 1
+  if counter.jams_at == counter.given {
+    counter.jams_at = none
+    fail Jammed {}
+  }
+
+  if counter.given == 7 { return none }
+  counter.given += 1
+  counter.given - 1
+}
+
+fn numbers(limit: Int? = none, jams_at: Int? = none) -> (Numbers, Reader<Counter, Int>) {
+  var (stream, reader) = Numbers.new(Counter { jams_at }, id: 1)
+  stream.set_limit(limit)
+  (stream, reader)
+}
+
+test "batches give the items in order, then those that are left, and then none" {
+  var (stream, reader) = numbers()
+  steps: List<(List<Int>, Int)> = [([0, 1, 2], 3), ([3, 4, 5], 6), ([6], 8), ([], 8)]
+  for (batch, asks) in steps {
+    expect stream.next_batch(reader, count_up, 3) == batch
+    expect stream.source.asks == asks and stream.buffered_count() == 0
+  }
+
+  expect stream.position(reader) == 7
+}
+
+test "a batch that takes exactly the items that are left doesn't find the end" {
+  var (stream, reader) = numbers()
+  expect stream.next_batch(reader, count_up, 7) == [0, 1, 2, 3, 4, 5, 6]
+  expect stream.source.asks == 7 and not stream.is_exhausted
+  expect stream.next_batch(reader, count_up, 1).is_empty() and stream.is_exhausted
+}
+
+test "a count of 0 reads nothing, and the largest count reads all that's left" {
+  var (stream, reader) = numbers()
+  expect stream.next_batch(reader, count_up, 0).is_empty() and stream.source.asks == 0
+  expect stream.next(reader, count_up) == 0
+  expect stream.next_batch(reader, count_up, Int.max_value()) == [1, 2, 3, 4, 5, 6]
+}
+
+fn first_batch(count: Int) -> List<Int> {
+  var (stream, reader) = numbers()
+  stream.next_batch(reader, count_up, count)
+}
+
+test "a negative count panics" {
+  sim.allow_panics(1)
+  count = each(-1, Int.min_value())
+  expect tasks.isolated(() => first_batch(count)) fails tasks.StopReport { reason: :panic, .. }
+}
+
+test "batches mix with peeks, forks and rewinds, and each item is still pulled once" {
+  var (stream, reader) = numbers()
+  slow = stream.fork(reader)
+  mark = stream.mark(reader)
+  expect stream.peek(reader, count_up, 1) == 1
+  expect stream.next_batch(reader, count_up, 4) == [0, 1, 2, 3] and stream.buffered_count() == 4
+  expect stream.next(slow, count_up) == 0
+  expect stream.next_batch(slow, count_up, 5) == [1, 2, 3, 4, 5]
+  stream.rewind(reader, mark)
+  expect stream.next_batch(reader, count_up, 2) == [0, 1]
+  stream.release_mark(mark)
+  expect stream.buffered_count() == 4 and stream.source.asks == 6
+}
+
+test "a reader that's released or another stream's is refused, even with a count of 0" {
+  var (stream, reader) = numbers()
+  released = stream.fork(reader)
+  stream.release(released)
+  (_, stranger) = Numbers.new(Counter {}, id: 2)
+  for count in [2, 0] {
+    expect stream.next_batch(released, count_up, count) fails :released
+    expect stream.next_batch(stranger, count_up, count) fails :wrong_stream
+  }
+
+  expect stream.source.asks == 0
+}
+
+test "a lossy reader that's behind is refused, even with a count of 0, until it's caught up" {
+  var (stream, reader) = numbers(limit: 3)
+  lossy = stream.fork_lossy(reader)
+  for number in 0..=6 { expect stream.next(reader, count_up) == number }
+  for count in [2, 0, 4] {
+    expect stream.next_batch(lossy, count_up, count) fails :behind
+  }
+
+  expect stream.catch_up(lossy) == 4
+  expect stream.next_batch(lossy, count_up, 2) == [4, 5] and stream.buffered_count() == 1
+}
+
+test "a batch whose fetch fails loses no item, and can be tried again" {
+  jams_at = each(0..=7)
+  var (stream, reader) = numbers(jams_at: jams_at)
+  expect stream.next_batch(reader, count_up, 8) fails Jammed {}
+  expect stream.position(reader) == 0 and stream.buffered_count() == jams_at
+  expect stream.next_batch(reader, count_up, 8) == [0, 1, 2, 3, 4, 5, 6]
+  expect stream.source.asks == 9
+}
+
+test "a batch that fails partway keeps what it pulled, and what that pushed out stays dropped" {
+  var (stream, reader) = numbers(limit: 3, jams_at: 5)
+  lossy = stream.fork_lossy(reader)
+  expect stream.next_batch(reader, count_up, 3) == [0, 1, 2]
+  expect stream.next_batch(reader, count_up, 3) fails Jammed {}
+  expect stream.buffered_count() == 3 and stream.catch_up(lossy) == 2
+  expect stream.next_batch(reader, count_up, 3) == [3, 4, 5]
+}
+
+test "a batch that doesn't fit is refused whole, without asking the source" {
+  var (stream, reader) = numbers(limit: 3)
+  slow = stream.fork(reader)
+  expect stream.next_batch(reader, count_up, 2) == [0, 1]
+  expect stream.next_batch(reader, count_up, 2) fails :full
+  expect stream.position(reader) == 2 and stream.source.asks == 2
+  expect stream.next(slow, count_up) == 0
+  expect stream.next_batch(reader, count_up, 2) == [2, 3]
+
+  // The stream is full again, but a count of 0 needs no room.
+  expect stream.next(reader, count_up) fails :full
+  expect stream.next_batch(reader, count_up, 0).is_empty()
+}
+
+test "a count over the limit is refused, until the stream knows that its source has ended" {
+  count = each(4, Int.max_value())
+  var (stream, reader) = numbers(limit: 3)
+  expect stream.next_batch(reader, count_up, count) fails :full
+  expect stream.source.asks == 0
+  expect stream.next_batch(reader, count_up, 3) == [0, 1, 2]
+  expect stream.next_batch(reader, count_up, 3) == [3, 4, 5]
+  expect stream.peek(reader, count_up, 1) is none
+  expect stream.next_batch(reader, count_up, count) == [6]
+}
+
+test "the largest limit and the largest count don't overflow" {
+  var (stream, reader) = numbers(limit: Int.max_value())
+  _ = stream.mark(reader)
+  expect stream.next_batch(reader, count_up, 2) == [0, 1]
+  for less in 0..2 {
+    expect stream.next_batch(reader, count_up, Int.max_value() - less) fails :full
+  }
+
+  expect stream.next_batch(reader, count_up, Int.max_value() - 2) == [2, 3, 4, 5, 6]
+}
