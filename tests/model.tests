@@ -8,6 +8,7 @@ type SmallLimit = Int where 1 <= it <= 8
 
 type Action =
   | next
+  | next_batch
   | peek
   | fork
   | release
@@ -23,7 +24,8 @@ type Action =
 type Foreign = neither | reader | mark | both
 
 // `reader` and `mark` pick from those that have been made so far, whether or not they're still
-// live. If the step asks for more than `jams_after` new items, the source fails.
+// live. If the step asks for more than `jams_after` new items, the source fails. A batch takes
+// `distance` as its count.
 data Step {
   action: Action,
   reader: u16,
@@ -34,7 +36,7 @@ data Step {
   limit: SmallLimit? = none,
 }
 
-type Outcome = item(Text?) | missed(Int) | done | refused(Refusal) | jammed
+type Outcome = item(Text?) | batch(List<Text>) | missed(Int) | done | refused(Refusal) | jammed
 
 // A handle, by its place among the readers or among the marks.
 type Made = reader(Int) | mark(Int)
@@ -106,13 +108,37 @@ fn Model.look(edit self, place: Int, distance: Int, jams_after: Small?) -> Outco
   :item(if index < @items.size { some(@items[index]) } else { none })
 }
 
+fn Model.read(edit self, reader: Int, jams_after: Small?) -> Outcome {
+  index = @readers[reader] else panic("it's live")
+  outcome = @look(index, 0, jams_after)
+  if outcome is :item(some(_)) { @readers[reader] = index + 1 }
+  outcome
+}
+
+// A batch gives what so many single reads would. But it's all or nothing, so it's refused or fails
+// as a look at its last item does.
+fn Model.read_batch(edit self, reader: Int, count: Int, jams_after: Small?) -> Outcome {
+  if count > 0 {
+    outcome = @look(@readers[reader] else panic("it's live"), count - 1, jams_after)
+    if outcome is not :item(_) { return outcome }
+  }
+
+  var batch = List<Text>()
+  for _ in 0..count {
+    if @read(reader, none) is :item(some(item)) { batch.push(item) }
+  }
+
+  :batch(batch)
+}
+
 fn Model.apply(edit self, step: Step) -> Outcome {
   reader = Int(step.reader) % @readers.size
   mark = Int(step.mark) % @marks.size
   if step.action is not (:fork_at | :release_mark | :set_limit) {
     if step.foreign is :reader | :both { return :refused(:wrong_stream) }
     index = @readers[reader] else return :refused(:released)
-    if step.action is :next | :peek | :mark | :fork | :fork_lossy and index < @dropped {
+    if step.action is :next | :next_batch | :peek | :mark | :fork | :fork_lossy
+        and index < @dropped {
       return :refused(:behind)
     }
   }
@@ -123,12 +149,8 @@ fn Model.apply(edit self, step: Step) -> Outcome {
   }
 
   match step.action {
-    :next => {
-      index = @readers[reader] else panic("it's live")
-      outcome = @look(index, 0, step.jams_after)
-      if outcome is :item(some(_)) { @readers[reader] = index + 1 }
-      return outcome
-    }
+    :next => return @read(reader, step.jams_after)
+    :next_batch => return @read_batch(reader, step.distance, step.jams_after)
     :peek => {
       index = @readers[reader] else panic("it's live")
       return @look(index, step.distance, step.jams_after)
@@ -209,6 +231,10 @@ fn Real.apply(edit self, step: Step, other: Real) -> Outcome {
   jams_at = step.jams_after.map(count => @stream.source.at + count)
   match step.action {
     :next => return :item(@stream.next(reader, (edit tape) => play(edit tape, jams_at)))
+    :next_batch => {
+      batch = @stream.next_batch(reader, (edit tape) => play(edit tape, jams_at), step.distance)
+      return :batch(batch)
+    }
     :peek => {
       item = @stream.peek(reader, (edit tape) => play(edit tape, jams_at), step.distance)
       return :item(item)
@@ -275,7 +301,7 @@ test "it agrees on why each call is refused, for live, released and foreign hand
   expect_agreement(3, [
     Step { ..first, action: each(:peek, :release) },
     Step { ..first, action: each(:peek, :release_mark) },
-    Step { ..first, action: each(Action.all), foreign: each(Foreign.all) },
+    Step { ..first, action: each(Action.all), distance: each(0, 2), foreign: each(Foreign.all) },
   ])
 }
 
@@ -373,7 +399,7 @@ test "it agrees over long, busy runs" (seed: u32) {
 }
 
 test "it agrees over long runs that are known to reach every kind of outcome" {
-  size = 150
+  size = 300
   steps = busy_run(u32(each(0..4)), size, crowd: each(2, 5, 16))
   expect_agreement(size, steps)
 
@@ -406,7 +432,7 @@ test "it agrees for every run of three actions by a lossy reader that's behind, 
 }
 
 test "it agrees over long runs that are known to fill the stream and leave readers behind" {
-  size = 150
+  size = 300
   steps = busy_run(u32(each(0..4)), size, crowd: each(3, 5), has_limits: true)
   expect_agreement(size, steps)
 
@@ -416,4 +442,19 @@ test "it agrees over long runs that are known to fill the stream and leave reade
   for kind in [Outcome.jammed, :item(none), :refused(:full), :refused(:behind)] {
     expect outcomes.count(outcome => outcome == kind) >= 10
   }
+}
+
+test "it agrees for every two batches, whatever the limit, the other readers and the failures" {
+  step = Step { action: :next_batch, reader: 0, mark: 0, distance: 0, jams_after: none }
+  expect_agreement(4, [
+    Step { ..step, action: :release_mark },
+    Step { ..step, action: :set_limit, limit: each(none, some(2), some(3)) },
+
+    // The peek makes no second reader, so then the first one reads both batches.
+    Step { ..step, action: each(:peek, :fork, :fork_lossy) },
+    Step { ..step, distance: each(0..=5), jams_after: each(none, some(0), some(2)) },
+    Step { ..step, distance: each(0..=5), reader: each(0, 1) },
+    step,
+    Step { ..step, action: :next },
+  ])
 }
