@@ -1,9 +1,11 @@
 #!/bin/sh
-# Runs the largest input, which sets its own limits on time and memory. It has to be built, since
+# Runs the largest inputs, which set their own limits on time and memory. They're built, since
 # `stet run` checks the whole of an IdMap each time that a handle is added.
 set -eu
 
 folder=$(mktemp -d)
 trap 'rm -rf "$folder"' EXIT
-stet build bench/large.stet -o "$folder/large"
-"$folder/large"
+for name in large batches; do
+  stet build "bench/$name.stet" -o "$folder/$name"
+  "$folder/$name"
+done

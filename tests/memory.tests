@@ -11,7 +11,7 @@ fn count_up(edit count: Int) -> Int? {
 }
 
 // The ways for a reader that has fallen behind to stop holding a backlog.
-type Drain = read_on | rewind | release
+type Drain = read_on | batch | rewind | release
 
 // Returns a stream that has buffered `size` items, and now holds only the last `left` of them.
 fn drained(size: Int, left: Int, drain: Drain) -> Numbers {
@@ -24,6 +24,7 @@ fn drained(size: Int, left: Int, drain: Drain) -> Numbers {
 
   match drain {
     :read_on => for _ in 0..size - left { _ = stream.next(behind, count_up) }
+    :batch => _ = stream.next_batch(behind, count_up, size - left)
     :rewind => stream.rewind(behind, mark)
     :release => stream.release(behind)
   }
@@ -103,4 +104,15 @@ test "only a read that leaves its item for another handle copies it" {
   last = stream.fork(first)
   expect sim.bytes_allocated(() => { _ = stream.next(first, next_page) }) >= page_size
   expect sim.bytes_allocated(() => { _ = stream.next(last, next_page) }) == 0
+}
+
+fn bytes_for_batch_of_one_page(count: Int) -> Int {
+  var (stream, reader) = Stream<List<Text>, Text>.new(["x".repeat(100_000)], id: 1)
+  sim.bytes_allocated(() => { _ = stream.next_batch(reader, next_page, count) })
+}
+
+test "a lone reader's batch copies no item, and takes no more memory for a larger count" {
+  expect bytes_for_batch_of_one_page(1) < 1000
+  expect bytes_for_batch_of_one_page(each(2, 1_000_000, Int.max_value()))
+    == bytes_for_batch_of_one_page(1)
 }
