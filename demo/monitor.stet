@@ -35,12 +35,8 @@ pub fn watch(take readings: List<Int>) {
 }
 
 fn print_mean(edit stream: Stream<Sensor, Int>, means: Reader<Sensor, Int>) {
-  var total = 0
-  for _ in 0..batch_size {
-    total += stream.next(means, sample) else panic("the alarm has seen this reading")
-  }
-
-  Console.print("mean of {total / batch_size}")
+  readings = stream.next_batch(means, sample, batch_size)
+  Console.print("mean of {readings.sum() / readings.size}")
 }
 
 // Shows the readings that have come since the last time, after a gap for any that were missed.
