@@ -186,6 +186,22 @@ pub fn Stream.next_batch<Source: Any, Item: Copy, E>(
   fetch: fn(edit Source) -> Item? fails E,
   count: Count,
 ) -> List<Item> fails Refusal | E {
+  spec before = (old self).place(reader.handle)
+  spec refusal = (old self).batch_refusal(reader, count)
+
+  claim if refusal is not none { fails Refusal and identical(self, old self) }
+  claim if fails Refusal(reason) { reason == refusal }
+  claim if count == 0 { identical(self, old self) }
+  claim if before is some(at) {
+    @place(reader.handle) == if succeeds { at + result.size } else { at }
+  }
+
+  claim if succeeds {
+    result.size == count or (result.size < count and @is_exhausted)
+  }
+
+  claim @others_are_as_in(old self, reader.handle) and @live_count() == (old self).live_count()
+
   Entry { position, kind, .. } = @entry_unless_behind(reader.handle)
   if count == 0 { return [] }
 
@@ -194,7 +210,10 @@ pub fn Stream.next_batch<Source: Any, Item: Copy, E>(
   if @lacks_room(position, count - 1) { fail Refusal.full }
   size = if @fill(position, count - 1, fetch) { count } else { @buffer.end() - position }
   move_entry(edit @entries, reader.handle.id, position + size)
-  @buffer.pass_batch(position, size, kind)
+  spec start = @buffer.start
+  items = @buffer.pass_batch(position, size, kind)
+  proof trim_moves_no_hold(@entries, start, @buffer.start)
+  items
 }
 
 // Returns the item that `next` would return after `distance` other calls, or none if the source
@@ -738,6 +757,11 @@ internal spec fn Stream.read_refusal(
 ) -> Refusal? {
   if @place_refusal(reader.handle) is some(reason) { return reason }
   if @place(reader.handle) is some(at) and @is_full_for(at, distance) { :full } else { none }
+}
+
+// Why the stream should refuse a batch, or none if it shouldn't. An empty one needs no room.
+internal spec fn Stream.batch_refusal(self, reader: Reader<Source, Item>, count: Int) -> Refusal? {
+  if count == 0 { @place_refusal(reader.handle) } else { @read_refusal(reader, count - 1) }
 }
 
 spec fn Stream.is_full_for(self, position: Int, distance: Int) -> Bool {

@@ -2,7 +2,7 @@
 //
 // A stream can't know what its source will give, so the rules about the source are stated here, for
 // a source that plays any list, counts what it's asked, and may fail at any item.
-import ./forkstream { Distance, Limit, Mark, Reader, Refusal, Stream }
+import ./forkstream { Count, Distance, Limit, Mark, Reader, Refusal, Stream }
 
 // `at` counts the items that have been pulled, `end_count` the times that it has said it's
 // exhausted, and `jam_count` the times that it has failed.
@@ -88,6 +88,41 @@ pub fn Run.next(edit self, reader: Reader<Tape, Text>, jams_at: Int?) -> Text? {
   @stream.next(reader, (edit tape) => play(edit tape, jams_at))
 }
 
+pub fn Run.next_batch(
+  edit self,
+  reader: Reader<Tape, Text>,
+  count: Count,
+  jams_at: Int?,
+) -> List<Text> {
+  spec before = old @stream.source
+  spec place = (old @stream).reader_place(reader)
+
+  claim @stream.source.items == before.items
+  claim (fails Refusal(_)) == ((old @stream).batch_refusal(reader, count) is not none)
+  claim if is_as_without_limits(old @stream, reader) { (fails Refusal(_)) == (place is none) }
+  claim @stream.source.jam_count == before.jam_count + Int(fails Jammed(_))
+  claim if fails Jammed(_) and place is some(index) {
+    jams_at == @stream.source.at and before.at <= @stream.source.at < index + count
+  }
+
+  // Each item is the one that `next` gives at that place, and the list only stops short at the end.
+  claim if succeeds and place is some(index) {
+    result.size == min(count, before.items.size - index)
+      and every i, item in result { is_item(item, before.items, index + i) }
+  }
+
+  claim if succeeds and count > 0 and place is some(index) {
+    is_played_to(@stream.source, before, index + count - 1)
+  }
+
+  proof {
+    unfold Stream.next_batch
+    unfold Stream.fill
+  }
+
+  @stream.next_batch(reader, (edit tape) => play(edit tape, jams_at), count)
+}
+
 pub fn Run.peek(edit self, reader: Reader<Tape, Text>, distance: Distance, jams_at: Int?) -> Text? {
   spec before = old @stream.source
   spec place = (old @stream).reader_place(reader)
@@ -162,6 +197,7 @@ pub fn Run.change(edit self, change: Change) {
 
 pub type Call =
   | next(Reader<Tape, Text>)
+  | next_batch(Reader<Tape, Text>, Count)
   | peek(Reader<Tape, Text>, Distance)
   | position(Reader<Tape, Text>)
   | mark_position(Mark<Tape, Text>)
@@ -170,7 +206,8 @@ pub type Call =
 // Whether the call is given a handle that's live in `stream`.
 spec fn uses_handle_of(call: Call, stream: Stream<Tape, Text>) -> Bool {
   match call {
-    :next(reader) | :peek(reader, _) | :position(reader) => stream.reader_place(reader) is not none
+    :next(reader) | :next_batch(reader, _) | :peek(reader, _) | :position(reader) =>
+      stream.reader_place(reader) is not none
     :change(:fork(reader) | :release(reader) | :mark(reader)) =>
       stream.reader_place(reader) is not none
     :change(:fork_lossy(reader) | :catch_up(reader)) => stream.reader_place(reader) is not none
@@ -191,6 +228,7 @@ pub fn Run.mix_up(edit self, other: Run, call: Call) {
 
   match call {
     :next(reader) => _ = @next(reader, none)
+    :next_batch(reader, count) => _ = @next_batch(reader, count, none)
     :peek(reader, distance) => _ = @peek(reader, distance, none)
     :position(reader) => _ = @stream.position(reader)
     :mark_position(mark) => _ = @stream.mark_position(mark)

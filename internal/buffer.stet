@@ -128,12 +128,7 @@ pub inline fn Buffer.pass(edit self, position: Int, kind: Kind) -> Item {
   proved require @is_trimmed() and @holds_at(position, kind) > 0 and position < @exact_end()
   claim identical(some(result), (old self).item_at(position))
   claim @keeps_items_of(old self) and @is_trimmed()
-  claim every at: Int, of: Kind {
-    @holds_at(at, of)
-      == (old self).holds_at(at, of)
-        - Int(at == position and of == kind)
-        + Int(at == position + 1 and of == kind)
-  }
+  claim @has_moved_hold_of(old self, position, position + 1, kind)
 
   index = position - @start
   @holds[index].of(kind) -= 1
@@ -143,9 +138,24 @@ pub inline fn Buffer.pass(edit self, position: Int, kind: Kind) -> Item {
 
 // Moves a hold past `count` items, and returns them.
 pub fn Buffer.pass_batch(edit self, position: Int, count: Int, kind: Kind) -> List<Item> {
+  proved require @is_trimmed() and @holds_at(position, kind) > 0
+  proved require 0 <= count <= @exact_end() - position
+  claim result.size == count
+  claim every i, item in result { identical(some(item), (old self).item_at(position + i)) }
+  claim @keeps_items_of(old self) and @is_trimmed()
+  claim @has_moved_hold_of(old self, position, position + count, kind)
+
   var items = List<Item>()
   items.reserve(count)
-  for done in 0..count { items.push(@pass(position + done, kind)) }
+  for done in 0..count {
+    invariant items.size == done
+    invariant every i, item in items { identical(some(item), (old self).item_at(position + i)) }
+    invariant @keeps_items_of(old self) and @is_trimmed() and @limit == old @limit
+    invariant @has_moved_hold_of(old self, position, position + done, kind)
+
+    items.push(@pass(position + done, kind))
+  }
+
   items
 }
 
@@ -202,6 +212,20 @@ pub spec fn Buffer.is_held_at(self, position: Int) -> Bool {
 
 pub spec fn Buffer.has_holds_of(self, before: Buffer<Item>) -> Bool {
   every at: Int, kind: Kind { @holds_at(at, kind) == before.holds_at(at, kind) }
+}
+
+// Whether this has the holds of `before`, apart from one of this kind that has moved.
+pub spec fn Buffer.has_moved_hold_of(
+  self,
+  before: Buffer<Item>,
+  from: Int,
+  to: Int,
+  kind: Kind,
+) -> Bool {
+  every at: Int, of: Kind {
+    @holds_at(at, of)
+      == before.holds_at(at, of) - Int(at == from and of == kind) + Int(at == to and of == kind)
+  }
 }
 
 pub spec fn Buffer.fits(self, limit: Limit?) -> Bool {
