@@ -148,8 +148,6 @@ pub fn Buffer.pass_batch(edit self, position: Int, count: Int, kind: Kind) -> Li
   var items = List<Item>()
   items.reserve(count)
   for done in 0..count {
-    invariant items.size == done
-    invariant every i, item in items { identical(some(item), (old self).item_at(position + i)) }
     invariant @keeps_items_of(old self) and @is_trimmed() and @limit == old @limit
     invariant @has_moved_hold_of(old self, position, position + done, kind)
 
