@@ -38,7 +38,8 @@
 17. A batch is shorter than its count only when the source has ended, and never because the stream
     is full or a fetch has failed.
 18. A batch asks the source for nothing past its last item. Its time and memory depend on the items
-    that it gives, and not on its count.
+    that it gives, and not on its count. But under a limit, it first looks at the held items that
+    its count would push out, as a peek does.
 
 ## Other rules
 - Releasing a handle twice is refused, like any other use of a released one.

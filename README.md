@@ -29,6 +29,7 @@ fn main() {
   other = stream.fork(reader)
   Console.print(stream.next(reader, fetch) else "the end")  // item 1
   Console.print(stream.next(other, fetch) else "the end")   // item 1
+  Console.print(stream.next_batch(other, fetch, 5).join(" and "))  // item 2 and item 3
   stream.release(other)
 }
 ```
@@ -43,6 +44,7 @@ run `tmp/demo`.
 |-|-|
 | `Stream.new(source, id)` | Returns a stream and its first reader. The id can be any Int. |
 | `next(reader, fetch)` | Returns the next item and moves past it, or returns none at the end. |
+| `next_batch(reader, fetch, count)` | Returns the next `count` items as a list, and moves past them. The list is only shorter if the source ends first. |
 | `peek(reader, fetch, distance = 0)` | Returns the item that's `distance` past the next one, or none, without moving. |
 | `fork(reader)`, `fork_at(mark)` | Returns a new reader at that place. |
 | `mark(reader)` | Returns a mark at the reader's place. |
@@ -60,6 +62,11 @@ run `tmp/demo`.
 - **Fetching.** `fetch` may use ports, wait or fail. Its failure goes to your call and is never
   wrapped, so you catch your own types. No reader moves, and the next call that needs the item asks
   for it again. So a `fetch` that fails should leave its source ready for another try.
+- **Batches.** A batch gives the items that so many single reads would, and asks the source for
+  nothing past the last. With no limit, a count of `Int.max_value()` reads all that's left. A count
+  of 0 changes nothing, and a negative one panics. A batch is all or nothing: if `fetch` fails
+  partway, the reader doesn't move, and the items that were pulled wait in the stream. So under a
+  limit, the whole batch has to fit (see **Full**, below).
 - **Handles.** A `Reader` or a `Mark` is a small value. A copy of one is the same handle, and is
   `==` to it, so use `fork` for a second reader. A call that's given a released one fails with
   `Refusal.released`, and changes nothing.
@@ -68,13 +75,13 @@ run `tmp/demo`.
   apart, have `fetch` catch it and fail with a type of your own.
 - **Sources.** A source can have any type. If it borrows, as `text.words()` does, the stream can't
   outlive what's borrowed. If it must be finished, get it back with `into_parts`.
-- **Items.** A peek returns a copy, and so does a read while another handle can reach the item. An
-  item may be a borrow, such as a Str. Put one in a `Frozen` if it's large or can't be copied. That
-  doesn't work for one that has a cleanup or must be finished, so keep such an item in the source,
-  and return an id for it.
-- **Cost.** A call takes amortized constant time, plus the items that it pulls or drops, however
-  many handles there are. Only `blockers` looks at them all. Under a limit, a peek or `set_limit`
-  first looks at the items that it would have to drop, even if it then drops none.
+- **Items.** A peek returns a copy, and so does a read or a batch while another handle can reach the
+  item. An item may be a borrow, such as a Str. Put one in a `Frozen` if it's large or can't be
+  copied. That doesn't work for one that has a cleanup or must be finished, so keep such an item in
+  the source, and return an id for it.
+- **Cost.** A call takes amortized constant time, plus the items that it pulls, drops or returns,
+  however many handles there are. Only `blockers` looks at them all. Under a limit, a peek, a batch
+  or `set_limit` first looks at the items that it would have to drop, even if it then drops none.
   bench/main.stet measures 8 to 20 ns to read an Int, even with 100,000 readers or 10 million items
   buffered. Time a program that's built, since `stet run` checks the whole table of handles each
   time that one is made.
@@ -123,19 +130,22 @@ fn main() {
   own reader if that's earlier, through the item that it wants. If that's more than the limit, it
   fails with `Refusal.full`, without asking the source. A stream that already knows that its source
   is exhausted gives the end instead. `set_limit` fails in the same way if ordinary handles can
-  reach more held items than the new limit.
+  reach more held items than the new limit. A batch needs the same room as a peek at its last item,
+  so it's refused whole, and is never cut short to fit. A count of 0 needs no room.
 - **What to do then.** `blockers` lists the ordinary handles at the earliest position of any, in the
   order they were made. They're your own handles, so compare them, read on with them or release
   them, and try again. Or raise the limit, which is the only cure for a peek whose distance is the
-  limit or more. The list is empty if there are only lossy readers.
+  limit or more. A count that's over the limit needs that too, or else smaller batches, even for a
+  lone reader. The list is empty if there are only lossy readers.
 - **Dropping.** A lossy reader keeps its items until their room is needed, for an item that the
-  source has really given or for a lower limit. Then the oldest go, as few as will do. If a peek
-  pulls some items and then its fetch fails, they stay, and those that they pushed out stay dropped.
+  source has really given or for a lower limit. Then the oldest go, as few as will do. If a peek or a
+  batch pulls some items and then its fetch fails, they stay, and those that they pushed out stay
+  dropped.
 - **Behind.** A lossy reader whose next item has been dropped keeps its position, and the items that
-  remain. `next`, `peek`, `mark`, `fork` and `fork_lossy` refuse it with `Refusal.behind`, until
-  it's caught up or rewound. It's still lossy after either.
+  remain. `next`, `next_batch`, `peek`, `mark`, `fork` and `fork_lossy` refuse it with
+  `Refusal.behind`, until it's caught up or rewound. It's still lossy after either.
 - **Which reason.** `released` and `wrong_stream` come before `behind`, which comes before `full`.
-  None of them changes anything.
+  None of them changes anything. A batch whose count is 0 can get any of them but `full`.
 
 ## Several streams
 
@@ -174,21 +184,25 @@ These hold after any calls in any order:
 
 - A read or a peek returns the item that a fully collected list has at that place, and none only
   past its end.
-- Each item is pulled once, and only when a read or a peek needs it. An exhausted source is never
+- A batch returns the items that the list has from its reader's place on, so batches and single
+  reads give the same items however they're mixed. It's shorter than its count only when the source
+  has ended, and then has all that were left. A count of 0 changes nothing.
+- Each item is pulled once, and only when a read, a batch or a peek needs it. A batch doesn't ask
+  for anything past its last item, even the end, unless it's short. An exhausted source is never
   asked again.
 - The buffer has every pulled item that an ordinary handle can reach, and none from before the
   earliest live reader or mark.
-- The buffer never has more items than the limit, even during a peek. The item that has just been
-  fetched goes in once there's room. Only `set_limit` changes the limit.
+- The buffer never has more items than the limit, even during a peek or a batch. The item that has
+  just been fetched goes in once there's room. Only `set_limit` changes the limit.
 - A call that takes an item from a lossy reader leaves the buffer exactly at its limit. So none is
   taken early, and none while there's no limit.
-- A read moves its reader by one item, a rewind moves it to the mark, and a new handle starts where
-  it was made. No call moves any other handle.
+- A read moves its reader by one item, a batch by as many as it returns, and a rewind to the mark. A
+  new handle starts where it was made. No call moves any other handle.
 - Only `fork_lossy` makes a lossy handle, no handle changes its kind, and only a lossy one can be
   behind. Catching up moves it to the oldest item held, and returns exactly how many it skipped. For
   a reader that isn't behind, it returns 0 and changes nothing.
 - A failed fetch fails the call at once, with no second try. It moves no reader, and loses no item
-  apart from any that the same peek had already pushed out.
+  apart from any that the same peek or batch had already pushed out.
 - A released handle is refused for ever, and no new handle equals one that's live or released.
 - A stream refuses a call exactly when a handle isn't live in it, or the rules above call for
   `behind` or `full`, in that order, and then changes nothing. A handle that isn't live gets
@@ -209,18 +223,19 @@ at any item.
 
 ## What's checked at run time
 
-Indexes and sums are, and so is that a peek's distance isn't negative and that a limit is at least
-1. A check that fails panics.
+Indexes and sums are, and so is that a peek's distance and a batch's count aren't negative, and that
+a limit is at least 1. A check that fails panics.
 
 ## What's only tested
 
 - **Memory** (tests/memory.tests). A backlog's memory is given back when it drains or a lower limit
   drops it. Steady backtracking allocates nothing, and nor does a buffer that has reached its limit.
-  The last reader of an item doesn't copy it. It's proved that the buffer's record of its peak size
-  stays within 4,096 items or about four times what it holds, but not that resetting that record
-  frees anything.
+  The last reader of an item doesn't copy it, and a batch takes no more memory for a larger count.
+  It's proved that the buffer's record of its peak size stays within 4,096 items or about four times
+  what it holds, but not that resetting that record frees anything.
 - **That calls don't panic.** tests/model.tests compares the stream with a collected list, over runs
-  with failed fetches, limits, lossy readers, released handles and another stream's handles.
+  with batches, failed fetches, limits, lossy readers, released handles and another stream's
+  handles.
 - **Which handles `blockers` lists,** and their order. Those runs check the list after every call.
 - **Other sources** (tests/sources.tests): those that use ports, never end, borrow, can't be copied,
   must be finished or are streams themselves.
@@ -233,4 +248,5 @@ Indexes and sums are, and so is that a peek's distance isn't negative and that a
 
 Speed was measured by hand. Two tests check that reading and backtracking aren't slowed by a large
 backlog. test/large.sh reads 3 million lines past 100,000 stalled lossy readers with a limit of
-1,000, which takes about 0.2 s and 6 MB.
+1,000, which takes about 0.2 s and 6 MB. It also reads 10,000 batches of 1,000, in about 0.2 s and
+1 MB.

@@ -24,7 +24,7 @@ example() {
     "$package/README.md"
 }
 
-example 1 | expect_output 'item 2' 'item 1' 'item 2' 'item 3' 'item 1' 'item 1'
+example 1 | expect_output 'item 2' 'item 1' 'item 2' 'item 3' 'item 1' 'item 1' 'item 2 and item 3'
 example 2 | expect_output 'archived 1' 'archived 2' 'missed 2' 'drew 3'
 example 3 | expect_output include red
 
