@@ -87,7 +87,8 @@ run `tmp/demo`.
   time that one is made.
 - **Memory.** Items are dropped once no handle can reach them, and a backlog of over 4,096 items has
   its room freed as it drains. A buffer that has never had more than 4,096 items may keep its room.
-  The table of handles may stay as large as it has ever been.
+  The table of handles may stay as large as it has ever been. A batch's items go through the buffer,
+  so a large batch of Ints briefly takes about four times the memory of its list.
 - **Panics.** `stet prove` rejects a program that says `must not panic` and uses this package, whose
   calls have checks that run and can panic. Say `must only panic explicitly` instead, which passes.
 
@@ -138,8 +139,8 @@ fn main() {
   limit or more. A count that's over the limit needs that too, or else smaller batches, even for a
   lone reader. The list is empty if there are only lossy readers.
 - **Dropping.** A lossy reader keeps its items until their room is needed, for an item that the
-  source has really given or for a lower limit. Then the oldest go, as few as will do. If a peek or a
-  batch pulls some items and then its fetch fails, they stay, and those that they pushed out stay
+  source has really given or for a lower limit. Then the oldest go, as few as will do. If a peek or
+  a batch pulls some items and then its fetch fails, they stay, and those that they pushed out stay
   dropped.
 - **Behind.** A lossy reader whose next item has been dropped keeps its position, and the items that
   remain. `next`, `next_batch`, `peek`, `mark`, `fork` and `fork_lossy` refuse it with
