@@ -183,44 +183,47 @@ Don't use an included file's depth as its id, since the next file at that depth 
 
 These hold after any calls in any order:
 
-- A read or a peek returns the item that a fully collected list has at that place, and none only
-  past its end.
-- A batch returns the items that the list has from its reader's place on, so batches and single
-  reads give the same items however they're mixed. It's shorter than its count only when the source
-  has ended, and then has all that were left. A count of 0 changes nothing.
-- Each item is pulled once, and only when a read, a batch or a peek needs it. A batch doesn't ask
-  for anything past its last item, even the end, unless it's short. An exhausted source is never
-  asked again.
+- A read or a peek that succeeds returns the item that a fully collected list has at that place. It
+  returns none only past the list's end.
+- A batch that succeeds gives the same items as single reads, however the two are mixed. It's
+  shorter than its count only when the source has ended, and then has all that were left. A count of
+  0 changes nothing. Under a limit, a batch can be refused where single reads would work.
+- Each item is pulled once, and only when a read, a batch or a peek needs it. A batch stops asking
+  the source as soon as it has its count. An exhausted source is never asked again.
 - The buffer has every pulled item that an ordinary handle can reach, and none from before the
   earliest live reader or mark.
 - The buffer never has more items than the limit, even during a peek or a batch. The item that has
   just been fetched goes in once there's room. Only `set_limit` changes the limit.
-- A call that takes an item from a lossy reader leaves the buffer exactly at its limit. So none is
-  taken early, and none while there's no limit.
+- A lossy reader only loses an item when the limit needs its room: the call that drops it leaves the
+  buffer exactly at its limit. With no limit, it loses none.
 - A read moves its reader by one item, a batch by as many as it returns, and a rewind to the mark. A
   new handle starts where it was made. No call moves any other handle.
 - Only `fork_lossy` makes a lossy handle, no handle changes its kind, and only a lossy one can be
   behind. Catching up moves it to the oldest item held, and returns exactly how many it skipped. For
   a reader that isn't behind, it returns 0 and changes nothing.
-- A failed fetch fails the call at once, with no second try. It moves no reader, and loses no item
-  apart from any that the same peek or batch had already pushed out.
+- A failed fetch fails the call at once, with no second try. It moves no reader, and the items that
+  the call had already pulled stay. Any that those pushed out stay lost to lossy readers.
 - A released handle is refused for ever, and no new handle equals one that's live or released.
-- A stream refuses a call exactly when a handle isn't live in it, or the rules above call for
-  `behind` or `full`, in that order, and then changes nothing. A handle that isn't live gets
-  `wrong_stream` if it has another stream's id, and otherwise `released`. This doesn't cover a
-  `Refusal` that comes from `fetch`, or a handle from a stream with the same id.
+- A call is refused just when its handle is another stream's or released, or when **Behind** or
+  **Full** above says so. It gives the first of those reasons that applies, and changes nothing.
 - A stream keeps the id that it was given. A handle that works in a stream with another id is
   refused by every call, and reads, moves and releases nothing.
 - `pulled_count` is how many items the source has given, and `buffered_count` is how many the buffer
   has. `handle_count` starts at one, and changes by one for each handle that's made or released.
 - `into_parts` returns the source as it stands, and the buffered items in order. The source carries
   on where they end.
-- No call loops for ever, unless its `fetch` does.
+- No call loops for ever, unless its `fetch` does. How long a call takes isn't proved.
 
-The proofs don't cover a call that panics, and rest on the claims of std's `Deque` and `IdMap`. They
-are checked for streams of Int and Text. Those about which items are read and pulled, and about two
-streams, are in proved.stet. They're checked for a source that plays any list of Texts and may fail
-at any item.
+The proofs don't cover:
+
+- A call that panics.
+- A handle from another stream with the same id.
+- A `fetch` that uses up an item and then fails. The stream never sees that item.
+- A `Refusal` that comes from `fetch`, which may come after items have been pulled.
+
+They rest on the claims of std's `Deque` and `IdMap`, and are checked for streams of Int and Text.
+The rules about which items are read and pulled, and about two streams, are in proved.stet. Those
+are checked for a source that gives any list of Texts and may fail before any item.
 
 ## What's checked at run time
 
@@ -230,10 +233,9 @@ a limit is at least 1. A check that fails panics.
 ## What's only tested
 
 - **Memory** (tests/memory.tests). A backlog's memory is given back when it drains or a lower limit
-  drops it. Steady backtracking allocates nothing, and nor does a buffer that has reached its limit.
-  The last reader of an item doesn't copy it, and a batch takes no more memory for a larger count.
-  It's proved that the buffer's record of its peak size stays within 4,096 items or about four times
-  what it holds, but not that resetting that record frees anything.
+  drops it. Steady backtracking over up to 4,096 items allocates nothing, and nor does a buffer that
+  stays at its limit. The last reader of an item doesn't copy it, and a batch takes no more memory
+  for a larger count.
 - **That calls don't panic.** tests/model.tests compares the stream with a collected list, over runs
   with batches, failed fetches, limits, lossy readers, released handles and another stream's
   handles.
