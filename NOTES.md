@@ -1,12 +1,7 @@
 # Notes
 
 ## Open questions about the spec
-- Should a batch be able to exceed the limit? Its ticket says that the largest count reads all
-  that's left, and doesn't mention a full stream or a failed fetch. A batch has to keep its items in
-  the stream until it has them all, or a failed fetch would lose them (rule 6), and they have to fit
-  the limit (rule 11). So for now it's refused as `full` just when a peek at its last item would be.
-  That includes a count over the limit, even for a lone reader whose single reads would all work,
-  unless the stream already knows that its source is exhausted.
+None.
 
 ## Rules that must always hold
 1. Every reader sees the items that it would see in a fully collected list, however reads, forks and
@@ -40,6 +35,8 @@
 18. A batch asks the source for nothing past its last item. Its time and memory depend on the items
     that it gives, and not on its count. But under a limit, it first looks at the held items that
     its count would push out, as a peek does.
+19. A batch never exceeds the limit. It's refused as `full` just when a peek at its last item would
+    be, even for a lone reader with the largest count.
 
 ## Other rules
 - Releasing a handle twice is refused, like any other use of a released one.
