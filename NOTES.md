@@ -33,10 +33,12 @@ None.
 17. A batch is shorter than its count only when the source has ended, and never because the stream
     is full or a fetch has failed.
 18. A batch asks the source for nothing past its last item. Its time and memory depend on the items
-    that it gives, and not on its count. But under a limit, it first looks at the held items that
-    its count would push out, as a peek does.
+    that it gives, and not on its count.
 19. A batch never exceeds the limit. It's refused as `full` just when a peek at its last item would
     be, even for a lone reader with the largest count.
+20. Trying again is cheap. Apart from the items that they really pull or drop, calls that are
+    refused or whose fetch fails are quick, however large the backlog, the count or the distance is,
+    and whatever other calls come between them.
 
 ## Other rules
 - Releasing a handle twice is refused, like any other use of a released one.

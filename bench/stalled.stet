@@ -1,0 +1,150 @@
+// Checks that no call is slowed by stalled lossy readers, whatever other call comes between. It
+// repeats every pair of calls in every layout, which takes seconds if either one looks at each held
+// item, and milliseconds otherwise. test/large.sh runs it.
+import forkstream { Mark, Reader, Refusal, Stream }
+import tasks
+
+const backlog = 600_000
+const round_count = 20_000
+
+// The slow reader starts this far from the end, and never gets there.
+const slow_lag = 2 * round_count
+
+// The largest count that the slow reader leaves room for at first.
+const room = backlog - slow_lag
+
+// Where the stalled readers are: at the first item, before it, or at thousands of places.
+type Layout = first | behind | spread
+
+type Call =
+  | refused_batch
+  | refused_peek
+  | refused_limit
+  | failed_read
+  | failed_batch
+  | failed_peek
+  | accepted_limit
+  | slow_read
+  | slow_backtrack
+  | lossy_backtrack
+  | lossy_fork
+  | lossy_rewind
+  // Makes or releases a mark on a stalled reader, so that the earliest ordinary handle jumps.
+  | lossy_mark
+
+data NotReady {}
+
+fn count_up(edit count: Int) -> Int? {
+  count += 1
+  count
+}
+
+fn not_ready(edit _count: Int) -> Int? { fail NotReady {} }
+
+// A full stream, most of whose items only lossy readers can reach.
+type Scene {
+  stream: Stream<Int, Int>,
+  fast: Reader<Int, Int>,
+  slow: Reader<Int, Int>,
+  // This one is at the first item.
+  lossy: Reader<Int, Int>,
+  mark: Mark<Int, Int>? = none,
+}
+
+fn Scene.new(layout: Layout) -> Scene {
+  var (stream, fast) = Stream<Int, Int>.new(0, id: 1)
+  stream.set_limit(backlog)
+  lossy = stream.fork_lossy(fast)
+  _ = stream.fork_lossy(fast)
+  for _ in 0..if layout is :behind { room + 1000 } else { room } {
+    _ = stream.next(fast, count_up)
+    if layout is :spread and stream.position(fast) % 7 == 0 { _ = stream.fork_lossy(fast) }
+  }
+
+  slow = stream.fork(fast)
+  for _ in 0..slow_lag { _ = stream.next(fast, count_up) }
+  _ = stream.catch_up(lossy)
+  Scene { stream, fast, slow, lossy }
+}
+
+fn Scene.backtrack(edit self, reader: Reader<Int, Int>) {
+  mark = @stream.mark(reader)
+  _ = @stream.next(reader, count_up)
+  @stream.rewind(reader, mark)
+  @stream.release_mark(mark)
+}
+
+fn Scene.make(edit self, call: Call) {
+  match call {
+    :refused_batch => _ = @stream.next_batch(@fast, count_up, backlog)
+    :refused_peek => _ = @stream.peek(@fast, count_up, backlog - 1)
+    :refused_limit => @stream.set_limit(1)
+    :failed_read => _ = @stream.next(@fast, not_ready)
+    :failed_batch => _ = @stream.next_batch(@fast, not_ready, room)
+    :failed_peek => _ = @stream.peek(@fast, not_ready, room - 1)
+    :accepted_limit => @stream.set_limit(backlog + Int(@stream.limit() == backlog))
+    :slow_read => _ = @stream.next(@slow, count_up)
+    :slow_backtrack => @backtrack(@slow)
+    :lossy_backtrack => @backtrack(@lossy)
+    :lossy_fork => @stream.release(@stream.fork_lossy(@lossy))
+    :lossy_rewind => {
+      mark = @stream.mark(@lossy)
+      reader = @stream.fork(@fast)
+      @stream.rewind(reader, mark)
+      @stream.release_mark(mark)
+      @stream.release(reader)
+    }
+    :lossy_mark => if @mark.take() is some(mark) {
+      @stream.release_mark(mark)
+    } else {
+      @mark = @stream.mark(@lossy)
+    }
+  }
+}
+
+// Whether the call ends as its name says.
+fn Scene.ends_rightly(edit self, call: Call) -> Bool {
+  is_refused = call is :refused_batch | :refused_peek | :refused_limit
+  needs_source = call is :failed_read | :failed_batch | :failed_peek
+  is_full = is_refused or (needs_source and @mark is not none)
+  @make(call) catch e {
+    return match e {
+      Refusal(reason) => reason is :full and is_full
+      NotReady(_) => needs_source and not is_full
+    }
+  }
+
+  not is_refused and not needs_source
+}
+
+fn repeats_rightly(layout: Layout, first: Call, second: Call) -> Bool {
+  var scene = Scene.new(layout)
+  for _ in 0..round_count {
+    if not scene.ends_rightly(first) or not scene.ends_rightly(second) { return false }
+  }
+
+  true
+}
+
+fn main() -> u8 {
+  limits = tasks.Limits { cpu: :total(1s) }
+  for layout in Layout.all {
+    for index, first in Call.all {
+      for second in Call.all[index + 1..] {
+        is_right = tasks.isolated(
+          limits,
+          () => repeats_rightly(layout, first, second),
+        ) catch tasks.StopReport(_) {
+          false
+        }
+
+        if not is_right {
+          Log.line("{first} and {second} were too slow, or ended wrongly, in the layout {layout}")
+          return 1
+        }
+      }
+    }
+  }
+
+  0
+}
