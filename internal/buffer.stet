@@ -5,11 +5,20 @@
 // reach by looking at one count, however many holds there are.
 //
 // A lossy hold keeps an item like an ordinary one, but doesn't stop `drop_oldest` from taking it.
+// So the earliest ordinary hold can be anywhere. To find it without looking at each position, the
+// buffer divides them into blocks, and keeps track of which blocks have one.
 //
 // The methods that most reads or marks use are `inline`, which saves about 15% in bench/main.stet.
+// What they seldom do is kept out of line, or a read would be too large to inline in its turn.
+
+import hint
+import ./bit_tree { BitTree }
 
 // A buffer that has never been larger than this keeps its spare capacity, to save reallocating it.
 const small_size = 4096
+
+// The positions in a block. Tracking each by itself would double the time of a read.
+const block_size = 32
 
 pub type Limit = Int where it >= 1
 
@@ -32,6 +41,8 @@ pub type Buffer<Item: Copy> {
   items: Deque<Item>,
   // The counts for each item, and then those for the position of the item that will be pushed next.
   holds: Deque<Counts>,
+  // The blocks that have an ordinary hold.
+  blocks: BitTree,
   // The most items that there have been since spare capacity was last freed.
   peak_size: Size = 0,
 }
@@ -48,7 +59,9 @@ pub fn Buffer.new() -> Buffer<Item> {
   claim every at: Int { result.holds_at(at, :ordinary) == Int(at == 0) }
   claim every at: Int { result.holds_at(at, :lossy) == 0 }
 
-  Buffer { start: 0, items: Deque(), holds: Deque.of([Counts { ordinary: 1 }]) }
+  var blocks = BitTree.new()
+  blocks.add(0, floor: 0)
+  Buffer { start: 0, items: Deque(), holds: Deque.of([Counts { ordinary: 1 }]), blocks }
 }
 
 pub fn Buffer.size(self) -> Size { @items.size }
@@ -58,17 +71,16 @@ pub fn Buffer.end(self) -> Int { @start + @items.size }
 
 pub fn Buffer.get(self, position: Int) -> read Item? { @items.get(position - @start) }
 
-// This looks at each position up to the first with an ordinary hold, and at none from `position`
-// on.
 pub fn Buffer.has_ordinary_hold_before(self, position: Int) -> Bool {
   proved require position <= @exact_end()
   claim result == not @can_drop_to(position)
 
-  for at in @start..position {
-    if @holds[at - @start].ordinary > 0 { return true }
-  }
+  // A single read only asks about the first item, if any.
+  if position <= @start { return false }
+  if @holds[0].ordinary > 0 { return true }
+  if position == @start + 1 { return false }
 
-  false
+  first_ordinary(@blocks, @holds, @start) is some(first) and first < position
 }
 
 pub fn Buffer.into_list(take self) -> List<Item> { @items.into_list() }
@@ -92,6 +104,7 @@ pub inline fn Buffer.push(edit self, take item: Item) {
 
   @items.push_back(item)
   @holds.push_back(Counts {})
+  if @holds.size % block_size == 0 { @blocks.reserve(@holds.size / block_size) }
   @peak_size = max(@peak_size, @items.size)
 }
 
@@ -102,7 +115,10 @@ pub fn Buffer.hold(edit self, position: Int, kind: Kind) {
     @holds_at(at, of) == (old self).holds_at(at, of) + Int(at == position and of == kind)
   }
 
-  @holds[position - @start].of(kind) += 1
+  edit counts = @holds[position - @start]
+  if kind is :ordinary and counts.ordinary == 0 { enter_block(edit @blocks, @start, position) }
+
+  counts.of(kind) += 1
 }
 
 // Removes a hold, and drops the items that only it could reach.
@@ -113,7 +129,11 @@ pub inline fn Buffer.release(edit self, position: Int, kind: Kind) {
     @holds_at(at, of) == (old self).holds_at(at, of) - Int(at == position and of == kind)
   }
 
-  @holds[position - @start].of(kind) -= 1
+  edit counts = @holds[position - @start]
+  counts.of(kind) -= 1
+  if kind is :ordinary and counts.ordinary == 0 {
+    leave_block(edit @blocks, @holds, @start, position)
+  }
 
   // An importer can't prove that a `while` ends here, since that would take Buffer's claims.
   for _ in 0..@items.size {
@@ -133,6 +153,12 @@ pub inline fn Buffer.pass(edit self, position: Int, kind: Kind) -> Item {
   index = position - @start
   @holds[index].of(kind) -= 1
   @holds[index + 1].of(kind) += 1
+  if (position + 1) % block_size == 0 and kind is :ordinary {
+    hint.cold_path()
+    enter_block(edit @blocks, @start, position + 1)
+    leave_block(edit @blocks, @holds, @start, position)
+  }
+
   if @holds[0].is_zero() { @pop_first() } else { @items[index] }
 }
 
@@ -178,6 +204,7 @@ inline fn Buffer.pop_first(edit self) -> Item {
   @start += 1
   if @peak_size > small_size and @items.size < @peak_size / 4 {
     shrink(edit @items, edit @holds)
+    @blocks.shrink(floor: @start / block_size)
     @peak_size = @items.size
   }
 
@@ -189,6 +216,32 @@ inline fn Buffer.pop_first(edit self) -> Item {
 fn shrink<Item>(edit items: Deque<Item>, edit holds: Deque<Counts>) {
   items.shrink_to_fit()
   holds.shrink_to_fit()
+}
+
+fn enter_block(edit blocks: BitTree, start: Int, position: Int) {
+  hint.no_inline()
+  blocks.add(position / block_size, floor: start / block_size)
+}
+
+// Removes a block that has just lost an ordinary hold, unless it has another.
+fn leave_block(edit blocks: BitTree, holds: Deque<Counts>, start: Int, position: Int) {
+  hint.no_inline()
+  block = position / block_size
+  if first_ordinary_in(holds, start, block) is none { blocks.remove(block) }
+}
+
+fn first_ordinary(blocks: BitTree, holds: Deque<Counts>, start: Int) -> Int? {
+  hint.no_inline()
+  first_ordinary_in(holds, start, try blocks.least())
+}
+
+fn first_ordinary_in(holds: Deque<Counts>, start: Int, block: Int) -> Int? {
+  offset = block * block_size - start
+  for index in max(offset, 0)..min(offset + block_size, holds.size) {
+    if holds[index].ordinary > 0 { return start + index }
+  }
+
+  none
 }
 
 // The same as `end`, but exact.

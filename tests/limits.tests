@@ -204,6 +204,24 @@ test "blockers are listed in the order they were made, even when they reuse a re
   expect last != released
 }
 
+// The buffer tracks its ordinary handles by blocks of 32 positions, and by 64 and 4,096 blocks.
+test "the earliest ordinary handle is found exactly, however far it is from a stalled lossy reader" {
+  gap = each(32, 2048, 131_072) + each(-1, 0, 1)
+  var (stream, reader) = limited(none)
+  lossy = stream.fork_lossy(reader)
+  _ = stream.next_batch(reader, count_up, gap)
+  mark = stream.mark(reader)
+  _ = stream.next_batch(reader, count_up, 100)
+  earlier = stream.mark(lossy)
+  expect stream.set_limit(100) fails :full
+  stream.release_mark(earlier)
+  expect stream.set_limit(99) fails :full
+  stream.set_limit(100)
+  expect stream.next(reader, count_up) fails :full
+  stream.release_mark(mark)
+  expect stream.peek(reader, count_up, 99) == gap + 199
+}
+
 // This runs out of time if one of these calls searches the backlog for the earliest ordinary
 // handle.
 test "reading and backtracking are quick, however large a backlog a lossy reader keeps" {
