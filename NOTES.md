@@ -39,6 +39,7 @@ None.
 20. Trying again is cheap. Apart from the items that they really pull or drop, calls that are
     refused or whose fetch fails are quick, however large the backlog, the count or the distance is,
     and whatever other calls come between them.
+21. The example monitor puts every reading into exactly one mean.
 
 ## Other rules
 - Releasing a handle twice is refused, like any other use of a released one.

@@ -24,3 +24,11 @@ test "the readings that are left at the end get a mean, before the last chart" {
 test "with no readings, there's no mean" {
   expect printed_lines([]) == ["chart:", "0 readings pulled, 0 still held"]
 }
+
+test "every reading goes into exactly one mean" (drawn: List<i16>) {
+  readings = drawn.map(reading => Int(reading))
+  lines = printed_lines(readings)
+  expect lines.filter(line => line.starts_with("mean"))
+    == readings.chunks(3).map(group => "mean of {group.sum() / group.size}")
+  expect lines.last() == "{readings.size} readings pulled, 0 still held"
+}
