@@ -30,6 +30,8 @@ pub fn watch(take readings: List<Int>) {
     if stream.position(alarm) % redraw_interval == 0 { redraw(edit stream, chart) }
   }
 
+  // The last readings may be too few to have filled the stream, but they need a mean too.
+  if stream.position(means) < stream.pulled_count() { print_mean(edit stream, means) }
   redraw(edit stream, chart)
   Console.print("{stream.pulled_count()} readings pulled, {stream.buffered_count()} still held")
 }
