@@ -1,4 +1,4 @@
-// Tries calls again and again past a lossy reader that has stalled. test/large.sh runs it.
+// Tries calls again and again past lossy readers that have stalled. test/large.sh runs it.
 import forkstream { Reader, Refusal, Stream }
 import tasks
 
@@ -104,7 +104,20 @@ fn retries_limit(backtracks: Bool) -> Bool {
   scene.ends_with(499_000, held_count: 1000)
 }
 
-type Case = batches | far_peek | failing_batch | limit | limit_with_backtracking
+fn asks_who_is_in_the_way() -> Bool {
+  var scene = Scene.new(1000, backlog: 0)
+  for _ in 1..100_000 { _ = scene.stream.fork_lossy(scene.fast) }
+  while scene.stream.position(scene.fast) < 500_000 {
+    _ = scene.stream.next(scene.fast, count_up) catch Refusal.full {
+      if scene.stream.blockers() != [:reader(scene.slow)] { return false }
+      scene.make_room()
+    }
+  }
+
+  scene.ends_with(499_000, held_count: 1000)
+}
+
+type Case = batches | far_peek | failing_batch | limit | limit_with_backtracking | blockers
 
 fn ends_rightly(case: Case) -> Bool {
   match case {
@@ -113,6 +126,7 @@ fn ends_rightly(case: Case) -> Bool {
     :failing_batch => retries_failing_batch()
     :limit => retries_limit(backtracks: false)
     :limit_with_backtracking => retries_limit(backtracks: true)
+    :blockers => asks_who_is_in_the_way()
   }
 }
 
