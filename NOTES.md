@@ -26,8 +26,8 @@ None.
 13. While a stream has no limit, no read, batch or peek is refused as `full`, and nothing that a
     handle can reach is dropped.
 14. A call that's refused changes nothing, and doesn't ask the source.
-15. Only the list of who is in the way takes longer when there are more handles. A read doesn't slow
-    down as the backlog grows.
+15. Only the list of who is in the way takes longer when there are more handles, and only ordinary
+    ones count. A read doesn't slow down as the backlog grows.
 16. Batches and single reads, mixed in any way, give a reader the same items in the same order as
     single reads alone.
 17. A batch is shorter than its count only when the source has ended, and never because the stream
@@ -40,6 +40,8 @@ None.
     refused or whose fetch fails are quick, however large the backlog, the count or the distance is,
     and whatever other calls come between them.
 21. The example monitor puts every reading into exactly one mean.
+22. Stalled lossy readers don't slow down any call, however many there are and however far back,
+    apart from the work of really dropping their items.
 
 ## Other rules
 - Releasing a handle twice is refused, like any other use of a released one.

@@ -1,19 +1,20 @@
 // Checks that no call is slowed by stalled lossy readers, whatever other call comes between. It
 // repeats every pair of calls in every layout, which takes seconds if either one looks at each held
-// item, and milliseconds otherwise. test/large.sh runs it.
+// item or each lossy reader, and milliseconds otherwise. test/large.sh runs it.
 import forkstream { Mark, Reader, Refusal, Stream }
 import tasks
 
 const backlog = 600_000
+const stalled_count = 80_000
 const round_count = 20_000
 
-// The slow reader starts this far from the end, and never gets there.
+// The slow reader starts this far from the end, and never gets past it.
 const slow_lag = 2 * round_count
 
 // The largest count that the slow reader leaves room for at first.
 const room = backlog - slow_lag
 
-// Where the stalled readers are: at the first item, before it, or at thousands of places.
+// Where the stalled readers are: all at the first item, all before it, or each at its own place.
 type Layout = first | behind | spread
 
 type Call =
@@ -24,9 +25,13 @@ type Call =
   | failed_batch
   | failed_peek
   | accepted_limit
+  | blockers
+  | counts
   | slow_read
+  | slow_batch
   | slow_backtrack
   | lossy_backtrack
+  | lossy_catch_up
   | lossy_fork
   | lossy_rewind
   // Makes or releases a mark on a stalled reader, so that the earliest ordinary handle jumps.
@@ -55,12 +60,13 @@ fn Scene.new(layout: Layout) -> Scene {
   var (stream, fast) = Stream<Int, Int>.new(0, id: 1)
   stream.set_limit(backlog)
   lossy = stream.fork_lossy(fast)
-  _ = stream.fork_lossy(fast)
-  for _ in 0..if layout is :behind { room + 1000 } else { room } {
-    _ = stream.next(fast, count_up)
-    if layout is :spread and stream.position(fast) % 7 == 0 { _ = stream.fork_lossy(fast) }
+  for _ in 0..stalled_count {
+    _ = stream.fork_lossy(fast)
+    if layout is :spread { _ = stream.next_batch(fast, count_up, room / stalled_count) }
   }
 
+  slow_start = if layout is :behind { room + 1000 } else { room }
+  while stream.position(fast) < slow_start { _ = stream.next(fast, count_up) }
   slow = stream.fork(fast)
   for _ in 0..slow_lag { _ = stream.next(fast, count_up) }
   _ = stream.catch_up(lossy)
@@ -83,14 +89,21 @@ fn Scene.make(edit self, call: Call) {
     :failed_batch => _ = @stream.next_batch(@fast, not_ready, room)
     :failed_peek => _ = @stream.peek(@fast, not_ready, room - 1)
     :accepted_limit => @stream.set_limit(backlog + Int(@stream.limit() == backlog))
+    :blockers => if @stream.blockers().size != 1 { panic("one handle is the earliest") }
+    :counts => if @stream.handle_count() < stalled_count or @stream.buffered_count() != backlog {
+      panic("the stalled readers keep the stream full")
+    }
     :slow_read => _ = @stream.next(@slow, count_up)
+    :slow_batch => _ = @stream.next_batch(@slow, count_up, 1)
     :slow_backtrack => @backtrack(@slow)
     :lossy_backtrack => @backtrack(@lossy)
+    :lossy_catch_up => _ = @stream.catch_up(@lossy)
     :lossy_fork => @stream.release(@stream.fork_lossy(@lossy))
     :lossy_rewind => {
       mark = @stream.mark(@lossy)
       reader = @stream.fork(@fast)
       @stream.rewind(reader, mark)
+      @stream.release(@stream.fork_at(mark))
       @stream.release_mark(mark)
       @stream.release(reader)
     }
