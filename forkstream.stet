@@ -17,6 +17,7 @@ must terminate
 
 import idmap { Id, IdMap }
 import ./internal/buffer as buffers { Buffer, Kind }
+import ./internal/subset { Subset }
 
 // How many items to look past.
 pub type Distance = Int where it >= 0
@@ -75,6 +76,8 @@ pub unique type Stream<Source: Any, Item: Copy> {
   // Each live handle has an entry, and a hold on its position in the buffer. A reader that's behind
   // has its hold on the buffer's first item instead, so that a drop needn't visit any entry.
   entries: IdMap<Entry>,
+  // Which of `entries.values` are ordinary, so that `blockers` needn't visit the rest.
+  ordinary: Subset,
   next_serial: Int,
 }
   claim every at: Int {
@@ -137,6 +140,8 @@ pub fn Stream.new(take source: Source, id: Int) -> (Stream<Source, Item>, Reader
 
   var entries = IdMap<Entry>.new()
   entry_id = entries.add(Entry { position: 0, serial: 0, kind: :ordinary })
+  var ordinary = Subset.new()
+  ordinary.push(is_member: true)
   handle = Handle { stream_id: id, id: entry_id, serial: 0 }
   stream = Stream<Source, Item> {
     id,
@@ -144,6 +149,7 @@ pub fn Stream.new(take source: Source, id: Int) -> (Stream<Source, Item>, Reader
     is_exhausted: false,
     buffer: Buffer.new(),
     entries,
+    ordinary,
     next_serial: 1,
   }
 
@@ -380,9 +386,9 @@ pub fn Stream.limit(self) -> Limit? { @buffer.limit }
 
 // Returns the ordinary readers and marks that are at the earliest position of any, in the order
 // that they were made. A full stream has no more room until they have all moved on or been
-// released. This is the only call that looks at every handle.
+// released. This is the only call that looks at every ordinary handle.
 pub fn Stream.blockers(self) -> List<Blocker<Source, Item>> {
-  earliest_ordinary_ids(@entries).map(id => {
+  earliest_ids(@entries, @ordinary).map(id => {
     entry = @entries.at(id)
     handle = Handle { stream_id: @id, id, serial: entry.serial }
     if entry.is_mark {
@@ -483,6 +489,7 @@ fn Stream.open(edit self, position: Int, kind: Kind, is_mark: Bool = false) -> H
   proved require @buffer.is_held_at(position)
 
   @buffer.hold(position, kind)
+  @ordinary.push(is_member: kind is :ordinary)
   serial = @next_serial
   @next_serial += 1
   Handle { stream_id: @id, id: @entries.add(Entry { position, serial, kind, is_mark }), serial }
@@ -494,6 +501,7 @@ fn Stream.close(edit self, handle: Handle) {
   claim if fails { identical(self, old self) } else { @closed(old self, handle) }
 
   _ = @entry_of(handle)
+  @ordinary.swap_remove(@entries.position_of(handle.id))
   entry = remove_entry(edit @entries, handle.id)
   @buffer.release(max(entry.position, @buffer.start), entry.kind)
   proof trim_moves_no_hold(@entries, old @buffer.start, @buffer.start)
@@ -548,8 +556,8 @@ fn remove_entry(edit entries: IdMap<Entry>, id: Id<Entry>) -> Entry {
   entry
 }
 
-fn earliest_ordinary_ids(entries: IdMap<Entry>) -> List<Id<Entry>> {
-  var ids = entries.ids().filter(id => entries.at(id).kind is :ordinary)
+fn earliest_ids(entries: IdMap<Entry>, among: Subset) -> List<Id<Entry>> {
+  var ids = among.members.map(index => entries.id_at(index))
   earliest = ids.map(id => entries.at(id).position).min()
   ids.retain(id => entries.at(id).position == earliest)
   ids.sort_by(id => entries.at(id).serial)
