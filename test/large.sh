@@ -5,7 +5,7 @@ set -eu
 
 folder=$(mktemp -d)
 trap 'rm -rf "$folder"' EXIT
-for name in large batches retries stalled; do
+for name in large batches retries stalled bytes; do
   stet build "bench/$name.stet" -o "$folder/$name"
   "$folder/$name"
 done
