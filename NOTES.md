@@ -42,6 +42,8 @@ None.
 21. The example monitor puts every reading into exactly one mean.
 22. Stalled lossy readers don't slow down any call, however many there are and however far back,
     apart from the work of really dropping their items.
+23. A lone reader's batch takes memory only for its items, however small they are. One of 100
+    million bytes peaks at about four times its list.
 
 ## Other rules
 - Releasing a handle twice is refused, like any other use of a released one.

@@ -116,3 +116,59 @@ test "a lone reader's batch copies no item, and takes no more memory for a large
   expect bytes_for_batch_of_one_page(each(2, 1_000_000, Int.max_value()))
     == bytes_for_batch_of_one_page(1)
 }
+
+// What a lone reader may have done before its batch.
+type Prelude = nothing | limit | lossy | peek | failed_fetch | backtrack
+
+data NotReady {}
+
+fn bytes_for_lone_batch<Item: Copy + Owned>(item: Item, size: Size, prelude: Prelude) -> Int {
+  var (stream, reader) = Stream<Int, Item>.new(0, id: 1)
+  sim.bytes_allocated(() => {
+    match prelude {
+      :nothing => {}
+      :limit => stream.set_limit(size)
+      :lossy => stream.release(replace(edit reader, stream.fork_lossy(reader)))
+      :peek => _ = stream.peek(reader, (edit _count) => some(item), size - 1)
+      :failed_fetch => _ = stream.next_batch(reader, (edit count) => {
+        count += 1
+        if count == size { fail NotReady {} }
+        some(item)
+      }, size) catch NotReady(_) {
+        []
+      }
+      :backtrack => {
+        mark = stream.mark(reader)
+        _ = stream.next(reader, (edit _count) => some(item))
+        stream.rewind(reader, mark)
+        stream.release_mark(mark)
+      }
+    }
+
+    expect stream.next_batch(reader, (edit _count) => some(item), size).size == size
+  })
+}
+
+fn bytes_for_plain_queue<Item: Copy + Owned>(item: Item, size: Size) -> Int {
+  sim.bytes_allocated(() => {
+    var queue = Deque<Item>()
+    for _ in 0..size { queue.push_back(item) }
+    _ = queue.into_list()
+  })
+}
+
+fn expect_lean_batch<Item: Copy + Owned>(item: Item, size: Size, prelude: Prelude) {
+  expect bytes_for_lone_batch(item, size, prelude) < bytes_for_plain_queue(item, size) * 5 / 4
+}
+
+// A batch's items have to wait in a queue, in case a fetch fails. Nothing else should grow with it.
+test "a lone reader's batch takes about the memory of a plain queue, however small its items" (
+  extra: u16,
+  prelude: Prelude,
+) {
+  size = 10_000 + Int(extra)
+  expect_lean_batch(u8(7), size, prelude)
+  expect_lean_batch(true, size, prelude)
+  expect_lean_batch(u32(7), size, prelude)
+  expect_lean_batch(7, size, prelude)
+}
