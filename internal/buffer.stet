@@ -33,20 +33,23 @@ fn Counts.of(self, kind: Kind) -> edit u32 {
 
 fn Counts.is_zero(self) -> Bool { @ordinary == 0 and @lossy == 0 }
 
+fn Counts.total(self) -> Int { Int(@ordinary) + @lossy }
+
 pub type Buffer<Item: Copy> {
   // The position of the first item.
   pub readonly start: Int,
   // The most items that there may be.
   pub readonly limit: Limit? = none,
   items: Deque<Item>,
-  // The counts for each item, and then those for the position of the item that will be pushed next.
+  // The counts for each position from `start`, as far as any hold has been. They can take more room
+  // than the items do, so those that are only waiting to be read have none.
   holds: Deque<Counts>,
   // The blocks that have an ordinary hold.
   blocks: BitTree,
   // The most items that there have been since spare capacity was last freed.
   peak_size: Size = 0,
 }
-  claim @start >= 0 and @holds.size == @items.size + 1
+  claim @start >= 0 and 1 <= @holds.size <= @items.size + 1
   claim @fits(@limit)
   claim every method except [set_limit] { @limit == old @limit }
 
@@ -103,13 +106,12 @@ pub inline fn Buffer.push(edit self, take item: Item) {
   claim @has_holds_of(old self)
 
   @items.push_back(item)
-  @holds.push_back(Counts {})
-  if @holds.size % block_size == 0 { @blocks.reserve(@holds.size / block_size) }
   @peak_size = max(@peak_size, @items.size)
 }
 
+// Adds a hold where there already is one.
 pub fn Buffer.hold(edit self, position: Int, kind: Kind) {
-  proved require @start <= position <= @exact_end()
+  proved require @is_held_at(position)
   claim @start == old @start and @keeps_items_of(old self)
   claim every at: Int, of: Kind {
     @holds_at(at, of) == (old self).holds_at(at, of) + Int(at == position and of == kind)
@@ -117,7 +119,6 @@ pub fn Buffer.hold(edit self, position: Int, kind: Kind) {
 
   edit counts = @holds[position - @start]
   if kind is :ordinary and counts.ordinary == 0 { enter_block(edit @blocks, @start, position) }
-
   counts.of(kind) += 1
 }
 
@@ -151,15 +152,22 @@ pub inline fn Buffer.pass(edit self, position: Int, kind: Kind) -> Item {
   claim @has_moved_hold_of(old self, position, position + 1, kind)
 
   index = position - @start
-  @holds[index].of(kind) -= 1
-  @holds[index + 1].of(kind) += 1
-  if (position + 1) % block_size == 0 and kind is :ordinary {
-    hint.cold_path()
-    enter_block(edit @blocks, @start, position + 1)
-    leave_block(edit @blocks, @holds, @start, position)
+  ends_block = (position + 1) % block_size == 0
+  is_last = index == 0 and @holds[0].total() == 1
+
+  // The buffer's only hold needn't be moved, since its counts will become the next item's.
+  if not is_last or @holds.size > 1 or ends_block {
+    if index + 1 == @holds.size { extend(edit @holds, edit @blocks) }
+    @holds[index].of(kind) -= 1
+    @holds[index + 1].of(kind) += 1
+    if ends_block and kind is :ordinary {
+      hint.cold_path()
+      enter_block(edit @blocks, @start, position + 1)
+      leave_block(edit @blocks, @holds, @start, position)
+    }
   }
 
-  if @holds[0].is_zero() { @pop_first() } else { @items[index] }
+  if is_last { @pop_first() } else { @items[index] }
 }
 
 // Moves a hold past `count` items, and returns them.
@@ -188,19 +196,26 @@ pub fn Buffer.drop_oldest(edit self) {
   proved require @is_trimmed() and @size() > 0 and @holds_at(@start, :ordinary) == 0
   claim @has_dropped_one_of(old self) and @is_trimmed()
 
-  @holds[1].lossy += @holds[0].lossy
-  @holds[0].lossy = 0
+  if @holds.size > 1 {
+    @holds[1].lossy += @holds[0].lossy
+    @holds[0].lossy = 0
+  }
+
   _ = @pop_first()
 }
 
+// Removes the first item. If its counts are the only ones, they become the next item's.
 inline fn Buffer.pop_first(edit self) -> Item {
-  proved require @items.size > 0 and @holds[0].is_zero()
+  proved require @items.size > 0 and (@holds.size == 1 or @holds[0].is_zero())
+  proved require @holds[0].ordinary == 0 or (@start + 1) % block_size != 0
   claim identical(some(result), (old self).item_at(old @start))
   claim @start == old @start + 1 and @keeps_items_of(old self)
-  claim @has_holds_of(old self)
+  claim every at: Int, kind: Kind {
+    @holds_at(at, kind) == (old self).holds_at(at - Int(old @holds.size == 1), kind)
+  }
 
   item = @items.pop_front() else panic("the callers know that there's an item")
-  @holds.pop_front()
+  if @holds.size > 1 { @holds.pop_front() }
   @start += 1
   if @peak_size > small_size and @items.size < @peak_size / 4 {
     shrink(edit @items, edit @holds)
@@ -216,6 +231,13 @@ inline fn Buffer.pop_first(edit self) -> Item {
 fn shrink<Item>(edit items: Deque<Item>, edit holds: Deque<Counts>) {
   items.shrink_to_fit()
   holds.shrink_to_fit()
+}
+
+// Adds counts for one more position. `blocks` grows with them, so that it doesn't allocate later,
+// when the buffer has stopped growing.
+inline fn extend(edit holds: Deque<Counts>, edit blocks: BitTree) {
+  holds.push_back(Counts {})
+  if holds.size % block_size == 0 { blocks.reserve(holds.size / block_size) }
 }
 
 fn enter_block(edit blocks: BitTree, start: Int, position: Int) {

@@ -158,7 +158,8 @@ fn bytes_for_plain_queue<Item: Copy + Owned>(item: Item, size: Size) -> Int {
 }
 
 fn expect_lean_batch<Item: Copy + Owned>(item: Item, size: Size, prelude: Prelude) {
-  expect bytes_for_lone_batch(item, size, prelude) < bytes_for_plain_queue(item, size) * 5 / 4
+  // The stream also moves its items to smaller queues as it drains, which adds up to a third.
+  expect bytes_for_lone_batch(item, size, prelude) < bytes_for_plain_queue(item, size) * 7 / 5
 }
 
 // A batch's items have to wait in a queue, in case a fetch fails. Nothing else should grow with it.
