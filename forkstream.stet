@@ -330,8 +330,7 @@ pub fn Stream.rewind(edit self, reader: Reader<Source, Item>, mark: Mark<Source,
   Entry { position, kind, .. } = @entry_of(reader.handle)
   target = @entry_unless_behind(mark.handle).position
   move_entry(edit @entries, reader.handle.id, target)
-  @buffer.hold(target, kind)
-  @buffer.release(max(position, @buffer.start), kind)
+  @buffer.move_hold(max(position, @buffer.start), target, kind)
   proof trim_moves_no_hold(@entries, old @buffer.start, @buffer.start)
 }
 
@@ -557,7 +556,7 @@ fn remove_entry(edit entries: IdMap<Entry>, id: Id<Entry>) -> Entry {
 }
 
 fn earliest_ids(entries: IdMap<Entry>, among: Subset) -> List<Id<Entry>> {
-  var ids = among.members.map(index => entries.id_at(index))
+  var ids = among.indexes().map(index => entries.id_at(index))
   earliest = ids.map(id => entries.at(id).position).min()
   ids.retain(id => entries.at(id).position == earliest)
   ids.sort_by(id => entries.at(id).serial)

@@ -143,6 +143,22 @@ pub inline fn Buffer.release(edit self, position: Int, kind: Kind) {
   }
 }
 
+// Moves a hold to where there's another, and drops the items that only it could reach.
+pub inline fn Buffer.move_hold(edit self, from: Int, to: Int, kind: Kind) {
+  proved require @is_trimmed() and @holds_at(from, kind) > 0 and @is_held_at(to)
+  claim @keeps_items_of(old self) and @is_trimmed()
+  claim @has_moved_hold_of(old self, from, to, kind)
+
+  // Most rewinds are short, and so have nothing to drop and no block to search.
+  if from > @start and from / block_size == to / block_size {
+    @holds[from - @start].of(kind) -= 1
+    @holds[to - @start].of(kind) += 1
+  } else {
+    @hold(to, kind)
+    @release(from, kind)
+  }
+}
+
 // Moves a hold past the item at its position, and returns that item. The last hold to pass an item
 // gets the item itself, so a lone reader never copies one.
 pub inline fn Buffer.pass(edit self, position: Int, kind: Kind) -> Item {

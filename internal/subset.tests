@@ -15,7 +15,7 @@ test "a subset follows its items as they move about the list" (steps: List<Step>
       }
     }
 
-    expect subset.members.sorted()
+    expect subset.indexes().sorted()
       == List.filled_by(list.size, at => u32(at)).filter(at => list[at])
   }
 }
