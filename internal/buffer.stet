@@ -50,6 +50,7 @@ pub type Buffer<Item: Copy> {
   peak_size: Size = 0,
 }
   claim @start >= 0 and 1 <= @holds.size <= @items.size + 1
+  claim tracks(@blocks, @holds, @start)
   claim @fits(@limit)
   claim every method except [set_limit] { @limit == old @limit }
 
@@ -80,6 +81,11 @@ pub fn Buffer.has_ordinary_hold_before(self, position: Int) -> Bool {
 
   // A single read only asks about the first item, if any.
   if position <= @start { return false }
+  prove @holds_at(@start, :ordinary) == @holds[0].ordinary
+  prove every at: Int {
+    is_ordinary_at(@holds, @start, at) == (@holds_at(at, :ordinary) > 0)
+  }
+
   if @holds[0].ordinary > 0 { return true }
   if position == @start + 1 { return false }
 
@@ -120,6 +126,13 @@ pub fn Buffer.hold(edit self, position: Int, kind: Kind) {
   edit counts = @holds[position - @start]
   if kind is :ordinary and counts.ordinary == 0 { enter_block(edit @blocks, @start, position) }
   counts.of(kind) += 1
+  prove every at: Int {
+    is_ordinary_at(@holds, @start, at)
+      == (is_ordinary_at(old @holds, @start, at) or (at == position and kind is :ordinary))
+  }
+
+  proof ordinary_is_tracked(old @blocks, old @holds, @start)
+  prove kind is :lossy or has_ordinary_in(@holds, @start, position / block_size)
 }
 
 // Removes a hold, and drops the items that only it could reach.
@@ -176,10 +189,32 @@ pub inline fn Buffer.pass(edit self, position: Int, kind: Kind) -> Item {
     if index + 1 == @holds.size { extend(edit @holds, edit @blocks) }
     @holds[index].of(kind) -= 1
     @holds[index + 1].of(kind) += 1
+    prove every at: Int {
+      at == position
+        or at == position + 1
+        or is_ordinary_at(@holds, @start, at) == is_ordinary_at(old @holds, @start, at)
+    }
+
+    prove is_ordinary_at(old @holds, @start, position) or kind is :lossy
+    prove if kind is :lossy {
+      every at: Int {
+        is_ordinary_at(@holds, @start, at) == is_ordinary_at(old @holds, @start, at)
+      }
+    } else {
+      is_ordinary_at(@holds, @start, position + 1)
+    }
+
+    proof ordinary_is_tracked(old @blocks, old @holds, @start)
     if ends_block and kind is :ordinary {
       hint.cold_path()
       enter_block(edit @blocks, @start, position + 1)
       leave_block(edit @blocks, @holds, @start, position)
+    }
+
+    proof if kind is :lossy {
+      still_tracks(old @blocks, old @holds, @start, @blocks, @holds, @start)
+    } else {
+      tracks_move(old @blocks, old @holds, @blocks, @holds, @start, position, position + 1)
     }
   }
 
@@ -252,34 +287,144 @@ fn shrink<Item>(edit items: Deque<Item>, edit holds: Deque<Counts>) {
 // Adds counts for one more position. `blocks` grows with them, so that it doesn't allocate later,
 // when the buffer has stopped growing.
 inline fn extend(edit holds: Deque<Counts>, edit blocks: BitTree) {
+  claim holds.items() == old holds.items() + [Counts {}] and blocks.has_numbers_of(old blocks)
+
   holds.push_back(Counts {})
   if holds.size % block_size == 0 { blocks.reserve(holds.size / block_size) }
 }
 
 fn enter_block(edit blocks: BitTree, start: Int, position: Int) {
+  proved require 0 <= start <= position and blocks.is_from(start / block_size)
+  claim every block: Int {
+    blocks.has(block) == (block == position / block_size or (old blocks).has(block))
+  }
+
   hint.no_inline()
   blocks.add(position / block_size, floor: start / block_size)
 }
 
 // Removes a block that has just lost an ordinary hold, unless it has another.
 fn leave_block(edit blocks: BitTree, holds: Deque<Counts>, start: Int, position: Int) {
+  proved require 0 <= start <= position and blocks.has(position / block_size)
+  claim every other: Int {
+    other == position / block_size or blocks.has(other) == (old blocks).has(other)
+  }
+
+  claim blocks.has(position / block_size) == has_ordinary_in(holds, start, position / block_size)
+
   hint.no_inline()
   block = position / block_size
   if first_ordinary_in(holds, start, block) is none { blocks.remove(block) }
 }
 
 fn first_ordinary(blocks: BitTree, holds: Deque<Counts>, start: Int) -> Int? {
+  proved require start >= 0 and tracks(blocks, holds, start)
+  claim if result is some(first) { is_ordinary_at(holds, start, first) }
+  claim every at: Int {
+    if is_ordinary_at(holds, start, at) { result is some(first) and first <= at }
+  }
+
   hint.no_inline()
+  proof ordinary_is_tracked(blocks, holds, start)
   first_ordinary_in(holds, start, try blocks.least())
 }
 
 fn first_ordinary_in(holds: Deque<Counts>, start: Int, block: Int) -> Int? {
+  claim (result is not none) == has_ordinary_in(holds, start, block)
+  claim if result is some(first) {
+    is_ordinary_at(holds, start, first)
+      and block * block_size <= first < (block + 1) * block_size
+      and every at in block * block_size..first { not is_ordinary_at(holds, start, at) }
+  }
+
   offset = block * block_size - start
   for index in max(offset, 0)..min(offset + block_size, holds.size) {
-    if holds[index].ordinary > 0 { return start + index }
+    if holds[index].ordinary > 0 {
+      position = start + index
+      prove block * block_size <= position < (block + 1) * block_size
+        and is_ordinary_at(holds, start, position)
+      prove has_ordinary_in(holds, start, block)
+      return position
+    }
   }
 
   none
+}
+
+spec fn is_ordinary_at(holds: Deque<Counts>, start: Int, at: Int) -> Bool {
+  0 <= at - start < holds.size and holds.items()[at - start].ordinary > 0
+}
+
+spec fn has_ordinary_in(holds: Deque<Counts>, start: Int, block: Int) -> Bool {
+  any at: Int {
+    block * block_size <= at < (block + 1) * block_size and is_ordinary_at(holds, start, at)
+  }
+}
+
+// Whether `blocks` has just the blocks with an ordinary hold.
+spec fn tracks(blocks: BitTree, holds: Deque<Counts>, start: Int) -> Bool {
+  every block: Int { blocks.has(block) == has_ordinary_in(holds, start, block) }
+}
+
+proof fn ordinary_is_tracked(blocks: BitTree, holds: Deque<Counts>, start: Int) {
+  require start >= 0 and tracks(blocks, holds, start)
+  claim every at: Int {
+    if is_ordinary_at(holds, start, at) { blocks.has(at / block_size) }
+  }
+
+  claim blocks.is_from(start / block_size)
+
+  prove every at: Int {
+    if is_ordinary_at(holds, start, at) { has_ordinary_in(holds, start, at / block_size) }
+  }
+}
+
+proof fn still_tracks(
+  blocks0: BitTree,
+  holds0: Deque<Counts>,
+  start0: Int,
+  blocks: BitTree,
+  holds: Deque<Counts>,
+  start: Int,
+) {
+  require tracks(blocks0, holds0, start0) and blocks.has_numbers_of(blocks0)
+  require every at: Int {
+    is_ordinary_at(holds, start, at) == is_ordinary_at(holds0, start0, at)
+  }
+
+  claim tracks(blocks, holds, start)
+}
+
+proof fn tracks_move(
+  blocks0: BitTree,
+  holds0: Deque<Counts>,
+  blocks: BitTree,
+  holds: Deque<Counts>,
+  start: Int,
+  from: Int,
+  to: Int,
+) {
+  require start >= 0 and tracks(blocks0, holds0, start)
+  require is_ordinary_at(holds0, start, from) and is_ordinary_at(holds, start, to)
+  require every at: Int {
+    at == from or at == to or is_ordinary_at(holds, start, at) == is_ordinary_at(holds0, start, at)
+  }
+
+  require every block: Int {
+    block == from / block_size
+      or blocks.has(block) == (block == to / block_size or blocks0.has(block))
+  }
+
+  require blocks.has(from / block_size)
+    == (from / block_size == to / block_size or has_ordinary_in(holds, start, from / block_size))
+  claim tracks(blocks, holds, start)
+
+  prove has_ordinary_in(holds, start, to / block_size)
+  prove every block: Int {
+    block == from / block_size
+      or block == to / block_size
+      or has_ordinary_in(holds, start, block) == has_ordinary_in(holds0, start, block)
+  }
 }
 
 // The same as `end`, but exact.
