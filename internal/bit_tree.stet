@@ -224,7 +224,8 @@ proof fn set_bit(word: u64, number: Int) {
 }
 
 proof fn no_words_below(row: Row, floor: Int) {
-  require floor >= 0 and every number: Int { number >= floor or not row.has(number) }
+  require 0 <= floor <= Int.max_value()
+  require every number: Int { number >= floor or not row.has(number) }
   claim every index: Int { index >= floor / word_size or row.word(index) == 0 }
 
   prove every index in 0..floor / word_size { row.word(index) == 0 } by {

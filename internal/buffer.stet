@@ -404,7 +404,7 @@ proof fn tracks_move(
   from: Int,
   to: Int,
 ) {
-  require start >= 0 and tracks(blocks0, holds0, start)
+  require start >= 0 and to <= Int.max_value() and tracks(blocks0, holds0, start)
   require is_ordinary_at(holds0, start, from) and is_ordinary_at(holds, start, to)
   require every at: Int {
     at == from or at == to or is_ordinary_at(holds, start, at) == is_ordinary_at(holds0, start, at)
