@@ -16,7 +16,8 @@ pub module
 must terminate
 
 import idmap { Id, IdMap }
-import ./internal/buffer as buffers { Buffer, Kind }
+import ./internal/buffer as buffers { Buffer }
+import ./internal/holds { Kind }
 import ./internal/subset { Subset }
 
 // How many items to look past.

@@ -49,6 +49,7 @@ pub fn BitTree.add(edit self, number: Int, floor: Int) {
   proved require 0 <= floor <= number and @is_from(floor)
   claim every other: Int { @has(other) == (other == number or (old self).has(other)) }
 
+  hint.no_inline()
   @slide_to(floor)
   var bit = number
   for level in 0..row_count {
@@ -62,6 +63,7 @@ pub fn BitTree.remove(edit self, number: Int) {
   proved require @has(number)
   claim every other: Int { @has(other) == (other != number and (old self).has(other)) }
 
+  hint.no_inline()
   var bit = number
   for level in 0..row_count {
     if not @rows[level].remove(bit) { return }

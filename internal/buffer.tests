@@ -4,12 +4,6 @@ fn buffer_of(items: [Text]) -> Buffer<Text> {
   buffer
 }
 
-// A hold can only start where there is one, so this walks a new one from the first item.
-fn Buffer.hold_ahead(edit self, position: Int, kind: Kind) {
-  @hold(@start, kind)
-  _ = @pass_batch(@start, position - @start, kind)
-}
-
 test "an item is dropped when the last hold passes it" {
   var buffer = buffer_of(["a", "b"])
   buffer.hold(0, :ordinary)
@@ -20,8 +14,8 @@ test "an item is dropped when the last hold passes it" {
 
 test "releasing the earliest hold drops the items before the next one" {
   var buffer = buffer_of(["a", "b", "c", "d"])
-  buffer.hold_ahead(1, :ordinary)
-  buffer.hold_ahead(3, :ordinary)
+  buffer.hold(1, :ordinary)
+  buffer.hold(3, :ordinary)
   buffer.release(1, :ordinary)
   expect buffer.size() == 4
   buffer.release(0, :ordinary)
@@ -44,7 +38,7 @@ test "a backlog's capacity is freed as it drains, and its items stay in order" {
 test "a lossy hold keeps its items until they're dropped, and then keeps the rest" {
   var buffer = buffer_of(["a", "b", "c"])
   buffer.hold(0, :lossy)
-  buffer.hold_ahead(1, :lossy)
+  buffer.hold(1, :lossy)
   buffer.release(0, :ordinary)
   expect buffer.size() == 3
   buffer.drop_oldest()
@@ -56,7 +50,7 @@ test "a lossy hold keeps its items until they're dropped, and then keeps the res
 test "the search for an ordinary hold passes over lossy ones, and stops where it's told to" {
   var buffer = buffer_of(["a", "b", "c"])
   buffer.hold(0, :lossy)
-  buffer.hold_ahead(2, :ordinary)
+  buffer.hold(2, :ordinary)
   buffer.release(0, :ordinary)
   expect not buffer.has_ordinary_hold_before(each(Int.min_value(), 0, 2))
   expect buffer.has_ordinary_hold_before(3)

@@ -96,6 +96,28 @@ test "steady backtracking reuses the memory of its items and its released handle
   expect sim.bytes_allocated(() => for _ in 0..1000 { read_twice(edit stream, reader, 100) }) == 0
 }
 
+// The stream counts its handles in blocks, and the same stretch doesn't always cover as many.
+test "steady backtracking allocates nothing, wherever it starts and however far it goes" (
+  start: u8,
+  size: u8,
+  peeks_first: Bool,
+) {
+  var (stream, reader) = Numbers.new(0, id: 1)
+  for _ in 0..start { _ = stream.next(reader, count_up) }
+  for round in 0..33 {
+    bytes = sim.bytes_allocated(() => if peeks_first {
+      mark = stream.mark(reader)
+      _ = stream.peek(reader, count_up, size)
+      for _ in 0..=size { _ = stream.next(reader, count_up) }
+      stream.release_mark(mark)
+    } else {
+      read_twice(edit stream, reader, size)
+    })
+
+    expect round == 0 or bytes == 0
+  }
+}
+
 fn next_page(edit pages: List<Text>) -> Text? { pages.pop() }
 
 test "only a read that leaves its item for another handle copies it" {
