@@ -154,7 +154,6 @@ fn Row.add(edit self, number: Int) -> Bool {
   @words[at] = word | bit_of(number)
   prove @word(index) == word | bit_of(number) and word == (old self).word(index)
   prove every other: Int { other == index or @word(other) == (old self).word(other) }
-  proof set_bit(word, number)
   word == 0
 }
 
@@ -217,14 +216,7 @@ spec fn Row.is_first_word(self, index: Int) -> Bool {
   @word(index) != 0 and every other: Int { other >= index or @word(other) == 0 }
 }
 
-proof fn set_bit(word: u64, number: Int) {
-  require number >= 0
-  claim word | bit_of(number) != 0
-  claim every bit in 0..word_size {
-    has_bit(word | bit_of(number), bit) == (bit == number % word_size or has_bit(word, bit))
-  }
-}
-
+// A word that isn't zero has a number, so the words that end before the floor are all zero.
 proof fn no_words_below(row: Row, floor: Int) {
   require 0 <= floor <= Int.max_value()
   require every number: Int { number >= floor or not row.has(number) }
