@@ -7,8 +7,6 @@
 // The rows slide forward, to save memory. A call's `floor` says how far they may: no number below
 // it is in the set, or will ever be added.
 
-import hint
-
 const word_size = 64
 const row_count = 4
 
@@ -49,7 +47,6 @@ pub fn BitTree.add(edit self, number: Int, floor: Int) {
   proved require 0 <= floor <= number and @is_from(floor)
   claim every other: Int { @has(other) == (other == number or (old self).has(other)) }
 
-  hint.no_inline()
   @slide_to(floor)
   var bit = number
   for level in 0..row_count {
@@ -63,7 +60,6 @@ pub fn BitTree.remove(edit self, number: Int) {
   proved require @has(number)
   claim every other: Int { @has(other) == (other != number and (old self).has(other)) }
 
-  hint.no_inline()
   var bit = number
   for level in 0..row_count {
     if not @rows[level].remove(bit) { return }
@@ -75,7 +71,6 @@ pub fn BitTree.remove(edit self, number: Int) {
 pub fn BitTree.reserve(edit self, span: Int) {
   claim @has_numbers_of(old self)
 
-  hint.no_inline()
   var word_count = span
   for level in 0..row_count {
     word_count /= word_size
@@ -88,7 +83,6 @@ pub fn BitTree.shrink(edit self, floor: Int) {
   proved require floor >= 0 and @is_from(floor)
   claim @has_numbers_of(old self)
 
-  hint.no_inline()
   @slide_to(floor)
   for level in 0..row_count { @rows[level].words.shrink_to_fit() }
 }

@@ -3,10 +3,8 @@
 // That one can be anywhere, since lossy holds may be far behind it. To find it without looking at
 // each position, they're divided into blocks, and a tree of bits says which blocks have one.
 //
-// Most moves stay inside a block, and so needn't touch the tree. What's seldom done is kept out of
-// line, or a read would be too large to inline in its turn.
+// Most moves stay inside a block, and so needn't touch the tree.
 
-import hint
 import ./bit_tree { BitTree }
 
 // The positions in a block. Tracking each by itself would double the time of a read.
@@ -60,7 +58,6 @@ pub fn Holds.first_ordinary(self) -> Int? {
     if @count(at, :ordinary) > 0 { result is some(first) and first <= at }
   }
 
-  hint.no_inline()
   number = try @ordinary.least()
   number * block_size + try first_ordinary_in(@blocks[number - @first])
 }
@@ -163,7 +160,6 @@ fn Holds.move_to_other_block(edit self, from: Position, to: Position, kind: Kind
   proved require @count(from, kind) > 0 and to >= @floor()
   claim result == not @is_held_at(from) and @has_moved(old self, from, to, kind)
 
-  hint.no_inline()
   @add(to, kind)
   @remove(from, kind)
 }
@@ -171,7 +167,6 @@ fn Holds.move_to_other_block(edit self, from: Position, to: Position, kind: Kind
 fn Holds.extend_to(edit self, number: Int) {
   claim @has_counts_of(old self) and number - @first < @blocks.size
 
-  hint.no_inline()
   for _ in @blocks.size..number - @first + 1 { @blocks.push_back([Counts {}; block_size]) }
   @reserve()
 }
@@ -181,7 +176,6 @@ fn Holds.extend_to(edit self, number: Int) {
 fn Holds.reserve(edit self) {
   claim @has_counts_of(old self) and @blocks.size == old @blocks.size
 
-  hint.no_inline()
   count = min(@blocks.size + 1, @span / block_size + 2)
   @blocks.reserve(count - @blocks.size)
   @ordinary.reserve(count)
@@ -195,7 +189,6 @@ fn first_ordinary_in(block: Block) -> Int? {
       and every at in 0..first { block[at].ordinary == 0 }
   }
 
-  hint.no_inline()
   block.find_where(counts => counts.ordinary > 0)
 }
 
