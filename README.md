@@ -83,16 +83,17 @@ run `tmp/demo`.
   however many handles there are. Only `blockers` looks at all the ordinary ones, and it looks at
   no lossy ones. So stalled lossy readers cost only the dropping of their items, and it's cheap to
   try again after a refusal or a failed fetch, whatever the backlog, the count or the distance.
-  bench/main.stet measures 12 to 30 ns to read an Int, even with 100,000 readers or 10 million items
+  bench/main.stet measures 15 to 30 ns to read an Int, even with 100,000 readers or 10 million items
   buffered. Time a program that's built, since `stet run` checks the whole table of handles each
   time that one is made.
 - **Memory.** Items are dropped once no handle can reach them, and a backlog of over 4,096 items has
   its room freed as it drains. A buffer that has never had more than 4,096 items may keep its room.
-  The table of handles may stay as large as it has ever been. A held item costs up to 10 bytes
-  beyond its own size: 1 from the start, and 9 more once a handle has passed it. The buffer grows by
-  doubling, so it can have as much again in spare room. A batch's items go through the buffer, so a
-  lone reader's large batch briefly takes about four times the memory of its list, for bytes as for
-  Ints. For bytes, that's about five times if their number is just past a power of two.
+  The table of handles may stay as large as it has ever been. A stream itself takes about 2 KB.
+  In a built program, each held item costs about 9 bytes beyond its own size: 1 from the start, and
+  8 more once a handle has passed it. The buffer grows by doubling, so it can have as much again in
+  spare room. A batch's items go through the buffer, so a lone reader's large batch briefly takes up
+  to about four times the memory of its list, for bytes as for Ints. For bytes, that's about five
+  times if their number is just past a power of two.
 - **Panics.** `stet prove` rejects a program that says `must not panic` and uses this package, whose
   calls have checks that run and can panic. Say `must only panic explicitly` instead, which passes.
 
@@ -239,8 +240,8 @@ a limit is at least 1. A check that fails panics.
 - **Memory** (tests/memory.tests). A backlog's memory is given back when it drains or a lower limit
   drops it. Steady backtracking over up to 4,096 items allocates nothing, and nor does a buffer that
   stays at its limit, once it has been read to its end. The last reader of an item doesn't copy it.
-  A batch takes no more memory for a larger count, and a lone reader's takes about as much as a plain
-  queue of its items.
+  A batch takes no more memory for a larger count, and a lone reader's takes about as much as a
+  plain queue of its items.
 - **That calls don't panic.** tests/model.tests compares the stream with a collected list, over runs
   with batches, failed fetches, limits, lossy readers, released handles and another stream's
   handles.
@@ -257,6 +258,6 @@ a limit is at least 1. A check that fails panics.
 
 Speed was measured by hand. Two tests check that reading and backtracking aren't slowed by a large
 backlog. test/large.sh reads 3 million lines past 100,000 stalled lossy readers with a limit of
-1,000, which takes about 0.2 s and 6 MB. It also reads 10,000 batches of 1,000, in about 0.2 s and
+1,000, which takes about 0.2 s and 10 MB. It also reads 10,000 batches of 1,000, in about 0.2 s and
 1 MB, and one batch of 100 million bytes, in about 370 MB. It tries refused and failed calls again
 millions of times past stalled lossy readers, and repeats pairs of calls past 80,000 of them.
