@@ -500,10 +500,10 @@ fn Stream.close(edit self, handle: Handle) {
   claim if fails Refusal(reason) { reason == (old self).refusal(handle) }
   claim if fails { identical(self, old self) } else { @closed(old self, handle) }
 
-  _ = @entry_of(handle)
+  Entry { position, kind, .. } = @entry_of(handle)
   @ordinary.swap_remove(@entries.position_of(handle.id))
-  entry = remove_entry(edit @entries, handle.id)
-  @buffer.release(max(entry.position, @buffer.start), entry.kind)
+  _ = remove_entry(edit @entries, handle.id)
+  @buffer.release(max(position, @buffer.start), kind)
   proof trim_moves_no_hold(@entries, old @buffer.start, @buffer.start)
 }
 

@@ -50,6 +50,13 @@ pub fn BitTree.add(edit self, number: Int, floor: Int) {
   @slide_to(floor)
   var bit = number
   for level in 0..row_count {
+    // The invariants here and in `remove` only make the proofs quicker, for importers too.
+    invariant bit >= 0 and is_summarized_but(@rows, level, bit, is_set: true)
+    invariant level > 0 or bit == number
+    invariant every other: Int {
+      @rows[0].has(other) == ((level > 0 and other == number) or (old self).has(other))
+    }
+
     if not @rows[level].add(bit) { return }
     bit /= word_size
   }
@@ -62,6 +69,12 @@ pub fn BitTree.remove(edit self, number: Int) {
 
   var bit = number
   for level in 0..row_count {
+    invariant is_summarized_but(@rows, level, bit, is_set: false)
+    invariant (level > 0 or bit == number) and (level == row_count or @rows[level].has(bit))
+    invariant every other: Int {
+      @rows[0].has(other) == ((level == 0 or other != number) and (old self).has(other))
+    }
+
     if not @rows[level].remove(bit) { return }
     bit /= word_size
   }
@@ -223,4 +236,14 @@ proof fn no_words_below(row: Row, floor: Int) {
 
 spec fn summarizes(above: Row, below: Row) -> Bool {
   every index: Int { above.has(index) == (below.word(index) != 0) }
+}
+
+// Whether each row summarizes the one below, apart from one bit that has yet to be made `is_set`.
+spec fn is_summarized_but(rows: [Row; row_count], level: Int, bit: Int, is_set: Bool) -> Bool {
+  every at in 1..row_count {
+    every index: Int {
+      (rows[at - 1].word(index) != 0)
+        == if at == level and index == bit { is_set } else { rows[at].has(index) }
+    }
+  }
 }
