@@ -1,34 +1,10 @@
 // Reads several items in one call.
-import forkstream { Reader, Stream }
 import sim
 import tasks
-
-// Gives 0 to 6, counts how often it's asked, and fails once in place of giving `jams_at`.
-data Counter { given: Int = 0, asks: Int = 0, jams_at: Int? = none }
-data Jammed {}
-
-type Numbers = Stream<Counter, Int>
-
-fn count_up(edit counter: Counter) -> Int? {
-  counter.asks += 1
-  if counter.jams_at == counter.given {
-    counter.jams_at = none
-    fail Jammed {}
-  }
-
-  if counter.given == 7 { return none }
-  counter.given += 1
-  counter.given - 1
-}
-
-fn numbers(limit: Int? = none, jams_at: Int? = none) -> (Numbers, Reader<Counter, Int>) {
-  var (stream, reader) = Numbers.new(Counter { jams_at }, id: 1)
-  stream.set_limit(limit)
-  (stream, reader)
-}
+import ./counter { Jammed, count_up, numbers }
 
 test "batches give the items in order, then those that are left, and then none" {
-  var (stream, reader) = numbers()
+  var (stream, reader) = numbers(ends_at: 7)
   steps: List<(List<Int>, Int)> = [([0, 1, 2], 3), ([3, 4, 5], 6), ([6], 8), ([], 8)]
   for (batch, asks) in steps {
     expect stream.next_batch(reader, count_up, 3) == batch
@@ -39,21 +15,21 @@ test "batches give the items in order, then those that are left, and then none" 
 }
 
 test "a batch that takes exactly the items that are left doesn't find the end" {
-  var (stream, reader) = numbers()
+  var (stream, reader) = numbers(ends_at: 7)
   expect stream.next_batch(reader, count_up, 7) == [0, 1, 2, 3, 4, 5, 6]
   expect stream.source.asks == 7 and not stream.is_exhausted
   expect stream.next_batch(reader, count_up, 1).is_empty() and stream.is_exhausted
 }
 
 test "a count of 0 reads nothing, and the largest count reads all that's left" {
-  var (stream, reader) = numbers()
+  var (stream, reader) = numbers(ends_at: 7)
   expect stream.next_batch(reader, count_up, 0).is_empty() and stream.source.asks == 0
   expect stream.next(reader, count_up) == 0
   expect stream.next_batch(reader, count_up, Int.max_value()) == [1, 2, 3, 4, 5, 6]
 }
 
 fn first_batch(count: Int) -> List<Int> {
-  var (stream, reader) = numbers()
+  var (stream, reader) = numbers(ends_at: 7)
   stream.next_batch(reader, count_up, count)
 }
 
@@ -64,7 +40,7 @@ test "a negative count panics" {
 }
 
 test "batches mix with peeks, forks and rewinds, and each item is still pulled once" {
-  var (stream, reader) = numbers()
+  var (stream, reader) = numbers(ends_at: 7)
   slow = stream.fork(reader)
   mark = stream.mark(reader)
   expect stream.peek(reader, count_up, 1) == 1
@@ -78,10 +54,10 @@ test "batches mix with peeks, forks and rewinds, and each item is still pulled o
 }
 
 test "a reader that's released or another stream's is refused, even with a count of 0" {
-  var (stream, reader) = numbers()
+  var (stream, reader) = numbers(ends_at: 7)
   released = stream.fork(reader)
   stream.release(released)
-  (_, stranger) = Numbers.new(Counter {}, id: 2)
+  (_, stranger) = numbers(id: 2)
   for count in [2, 0] {
     expect stream.next_batch(released, count_up, count) fails :released
     expect stream.next_batch(stranger, count_up, count) fails :wrong_stream
@@ -91,7 +67,7 @@ test "a reader that's released or another stream's is refused, even with a count
 }
 
 test "a lossy reader that's behind is refused, even with a count of 0, until it's caught up" {
-  var (stream, reader) = numbers(limit: 3)
+  var (stream, reader) = numbers(limit: 3, ends_at: 7)
   lossy = stream.fork_lossy(reader)
   for number in 0..=6 { expect stream.next(reader, count_up) == number }
   for count in [2, 0, 4] {
@@ -104,7 +80,7 @@ test "a lossy reader that's behind is refused, even with a count of 0, until it'
 
 test "a batch whose fetch fails loses no item, and can be tried again" {
   jams_at = each(0..=7)
-  var (stream, reader) = numbers(jams_at: jams_at)
+  var (stream, reader) = numbers(ends_at: 7, jams_at: jams_at)
   expect stream.next_batch(reader, count_up, 8) fails Jammed {}
   expect stream.position(reader) == 0 and stream.buffered_count() == jams_at
   expect stream.next_batch(reader, count_up, 8) == [0, 1, 2, 3, 4, 5, 6]
@@ -112,7 +88,7 @@ test "a batch whose fetch fails loses no item, and can be tried again" {
 }
 
 test "a batch that fails partway keeps what it pulled, and what that pushed out stays dropped" {
-  var (stream, reader) = numbers(limit: 3, jams_at: 5)
+  var (stream, reader) = numbers(limit: 3, ends_at: 7, jams_at: 5)
   lossy = stream.fork_lossy(reader)
   expect stream.next_batch(reader, count_up, 3) == [0, 1, 2]
   expect stream.next_batch(reader, count_up, 3) fails Jammed {}
@@ -121,7 +97,7 @@ test "a batch that fails partway keeps what it pulled, and what that pushed out 
 }
 
 test "a batch that doesn't fit is refused whole, without asking the source" {
-  var (stream, reader) = numbers(limit: 3)
+  var (stream, reader) = numbers(limit: 3, ends_at: 7)
   slow = stream.fork(reader)
   expect stream.next_batch(reader, count_up, 2) == [0, 1]
   expect stream.next_batch(reader, count_up, 2) fails :full
@@ -136,7 +112,7 @@ test "a batch that doesn't fit is refused whole, without asking the source" {
 
 test "a count over the limit is refused, until the stream knows that its source has ended" {
   count = each(4, Int.max_value())
-  var (stream, reader) = numbers(limit: 3)
+  var (stream, reader) = numbers(limit: 3, ends_at: 7)
   expect stream.next_batch(reader, count_up, count) fails :full
   expect stream.source.asks == 0
   expect stream.next_batch(reader, count_up, 3) == [0, 1, 2]
@@ -146,7 +122,7 @@ test "a count over the limit is refused, until the stream knows that its source 
 }
 
 test "the largest limit and the largest count don't overflow" {
-  var (stream, reader) = numbers(limit: Int.max_value())
+  var (stream, reader) = numbers(limit: Int.max_value(), ends_at: 7)
   _ = stream.mark(reader)
   expect stream.next_batch(reader, count_up, 2) == [0, 1]
   for less in 0..2 {

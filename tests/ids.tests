@@ -1,37 +1,31 @@
 // Gives one stream the handles of another.
-import forkstream { Mark, Reader, Stream }
-
-type Numbers = Stream<Int, Int>
-
-fn count_up(edit count: Int) -> Int? {
-  count += 1
-  count
-}
+import forkstream { Mark }
+import ./counter { Counter, NumberReader, Numbers, count_up, numbers }
 
 test "a read with another stream's fork pulls nothing, and moves no mark" {
-  var (a, a_reader) = Numbers.new(0, id: 1)
-  var (b, b_reader) = Numbers.new(100, id: 2)
+  var (a, a_reader) = numbers(id: 1)
+  var (b, b_reader) = Numbers.new(Counter { next: 100 }, id: 2)
   fork = a.fork(a_reader)
   mark = b.mark(b_reader)
   expect b.next(fork, count_up) fails :wrong_stream
   expect b.pulled_count() == 0 and b.mark_position(mark) == 0
   b.rewind(b_reader, mark)
-  expect b.next(b_reader, count_up) == 101
+  expect b.next(b_reader, count_up) == 100
 }
 
 test "releasing another stream's fork releases nothing in either" {
-  var (a, a_reader) = Numbers.new(0, id: 1)
-  var (b, b_reader) = Numbers.new(100, id: 2)
+  var (a, a_reader) = numbers(id: 1)
+  var (b, b_reader) = Numbers.new(Counter { next: 100 }, id: 2)
   fork = a.fork(a_reader)
   _ = b.mark(b_reader)
   expect b.release(fork) fails :wrong_stream
   expect a.handle_count() == 2 and b.handle_count() == 2
-  expect a.next(fork, count_up) == 1
+  expect a.next(fork, count_up) == 0
 }
 
 test "only its own stream calls a fork released" {
-  var (a, a_reader) = Numbers.new(0, id: 1)
-  var (b, _) = Numbers.new(100, id: 2)
+  var (a, a_reader) = numbers(id: 1)
+  var (b, _) = Numbers.new(Counter { next: 100 }, id: 2)
   fork = a.fork(a_reader)
   a.release(fork)
   expect a.next(fork, count_up) fails :released
@@ -39,10 +33,10 @@ test "only its own stream calls a fork released" {
 }
 
 // A new stream with its reader marked. The handles of two of these differ only in their stream.
-type Marked { stream: Numbers, reader: Reader<Int, Int>, mark: Mark<Int, Int> }
+type Marked { stream: Numbers, reader: NumberReader, mark: Mark<Counter, Int> }
 
-fn Marked.new(count: Int, id: Int) -> Marked {
-  var (stream, reader) = Numbers.new(count, id)
+fn Marked.new(first: Int, id: Int) -> Marked {
+  var (stream, reader) = Numbers.new(Counter { next: first }, id)
   mark = stream.mark(reader)
   Marked { stream, reader, mark }
 }
@@ -66,7 +60,7 @@ fn Marked.expect_to_refuse(edit self, other: Marked) {
 }
 
 fn Marked.expect_untouched(self) {
-  expect @stream.pulled_count() == 0 and @stream.handle_count() == 2
+  expect @stream.source.asks == 0 and @stream.pulled_count() == 0 and @stream.handle_count() == 2
   expect @stream.position(@reader) == 0 and @stream.mark_position(@mark) == 0
 }
 
@@ -76,7 +70,7 @@ fn expect_told_apart(a_id: Int, b_id: Int) {
   b.expect_to_refuse(a)
   a.expect_untouched()
   b.expect_untouched()
-  expect a.stream.next(a.reader, count_up) == 1 and b.stream.next(b.reader, count_up) == 101
+  expect a.stream.next(a.reader, count_up) == 0 and b.stream.next(b.reader, count_up) == 100
 }
 
 test "0, a negative number and the smallest and largest Int are ids like any other" {
@@ -89,13 +83,13 @@ test "every call refuses the handles of a stream with any other id" (a_id: Int, 
 }
 
 test "a mark from a stream with the same id can't put a reader on an item that has been dropped" {
-  var (a, a_reader) = Numbers.new(0, id: 1)
-  var (b, b_reader) = Numbers.new(0, id: 1)
+  var (a, a_reader) = numbers(id: 1)
+  var (b, b_reader) = numbers(id: 1)
   mark = a.mark(a_reader)
   _ = b.fork_lossy(b_reader)
   b.set_limit(1)
   for _ in 0..3 { _ = b.next(b_reader, count_up) }
   expect b.rewind(b_reader, mark) fails :behind
   expect b.fork_at(mark) fails :behind
-  expect b.next(b_reader, count_up) == 4
+  expect b.next(b_reader, count_up) == 3
 }

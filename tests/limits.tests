@@ -1,25 +1,7 @@
 // Puts a limit on the buffer.
-import forkstream { Reader, Stream }
+import ./counter { Counter, Jammed, NumberReader, Numbers, count_up, numbers }
 
-// Gives 0, 1, 2 and so on, up to `size` if it has one, and counts how often it's asked.
-data Counter { size: Int? = none, given: Int = 0, asks: Int = 0 }
-
-type Numbers = Stream<Counter, Int>
-
-fn count_up(edit counter: Counter) -> Int? {
-  counter.asks += 1
-  if counter.size == counter.given { return none }
-  counter.given += 1
-  counter.given - 1
-}
-
-fn limited(limit: Int?, size: Int? = none) -> (Numbers, Reader<Counter, Int>) {
-  var (stream, reader) = Numbers.new(Counter { size }, id: 1)
-  stream.set_limit(limit)
-  (stream, reader)
-}
-
-fn expect_reads(edit stream: Numbers, reader: Reader<Counter, Int>, first: Int, last: Int) {
+fn expect_reads(edit stream: Numbers, reader: NumberReader, first: Int, last: Int) {
   for number in first..=last { expect stream.next(reader, count_up) == number }
 }
 
@@ -33,7 +15,7 @@ test "a stream starts with no limit, and one can be set, changed and removed" {
 }
 
 test "a full stream refuses a read without asking the source, until its earliest handles move" {
-  var (stream, reader) = limited(3)
+  var (stream, reader) = numbers(limit: 3)
   slow = stream.fork(reader)
   mark = stream.mark(reader)
   expect_reads(edit stream, reader, 0, 2)
@@ -48,7 +30,7 @@ test "a full stream refuses a read without asking the source, until its earliest
 }
 
 test "a peek past the limit is refused, until the stream knows that its source has ended" {
-  var (stream, reader) = limited(3, size: 2)
+  var (stream, reader) = numbers(limit: 3, ends_at: 2)
   for distance in [3, Int.max_value()] {
     expect stream.peek(reader, count_up, distance) fails :full
   }
@@ -59,7 +41,7 @@ test "a peek past the limit is refused, until the stream knows that its source h
 }
 
 test "the largest limit and the largest distance don't overflow" {
-  var (stream, reader) = limited(Int.max_value(), size: 5)
+  var (stream, reader) = numbers(limit: Int.max_value(), ends_at: 5)
   _ = stream.mark(reader)
   expect_reads(edit stream, reader, 0, 1)
   for less in 0..=2 {
@@ -70,7 +52,7 @@ test "the largest limit and the largest distance don't overflow" {
 }
 
 test "a limit can't be below what a handle can reach" {
-  var (stream, reader) = limited(5)
+  var (stream, reader) = numbers(limit: 5)
   expect stream.peek(reader, count_up, 2) == 2
   expect stream.set_limit(2) fails :full
   expect stream.limit() == 5 and stream.buffered_count() == 3
@@ -79,7 +61,7 @@ test "a limit can't be below what a handle can reach" {
 }
 
 test "a lossy reader that's behind is refused until it's caught up, and is told what it missed" {
-  var (stream, reader) = limited(3)
+  var (stream, reader) = numbers(limit: 3)
   lossy = stream.fork_lossy(reader)
   expect_reads(edit stream, reader, 0, 9)
   expect stream.buffered_count() == 3 and stream.position(lossy) == 0
@@ -93,41 +75,33 @@ test "a lossy reader that's behind is refused until it's caught up, and is told 
   expect stream.buffered_count() == 0
 }
 
-data Jammed {}
-
-// Fails in place of giving the item at `jams_at`.
-fn count_up_or_jam(edit counter: Counter, jams_at: Int) -> Int? {
-  if counter.given == jams_at { fail Jammed {} }
-  count_up(edit counter)
-}
-
 test "a failed fetch pushes no item out" {
-  var (stream, reader) = limited(2)
+  var (stream, reader) = numbers(limit: 2, jams_at: 2)
   lossy = stream.fork_lossy(reader)
   expect_reads(edit stream, reader, 0, 1)
-  expect stream.next(reader, (edit counter) => count_up_or_jam(edit counter, 2)) fails Jammed {}
+  expect stream.next(reader, count_up) fails Jammed {}
   expect stream.buffered_count() == 2 and stream.catch_up(lossy) == 0
   expect stream.next(reader, count_up) == 2 and stream.catch_up(lossy) == 1
 }
 
 test "the end of the source pushes no item out" {
-  var (stream, reader) = limited(2, size: 2)
+  var (stream, reader) = numbers(limit: 2, ends_at: 2)
   lossy = stream.fork_lossy(reader)
   expect_reads(edit stream, reader, 0, 1)
   expect stream.next(reader, count_up) is none and stream.next(lossy, count_up) == 0
 }
 
 test "a peek that fails partway keeps what it pulled, and what that pushed out stays dropped" {
-  var (stream, reader) = limited(4)
+  var (stream, reader) = numbers(limit: 4, jams_at: 6)
   lossy = stream.fork_lossy(reader)
   expect_reads(edit stream, reader, 0, 3)
-  expect stream.peek(reader, (edit counter) => count_up_or_jam(edit counter, 6), 3) fails Jammed {}
+  expect stream.peek(reader, count_up, 3) fails Jammed {}
   expect stream.pulled_count() == 6 and stream.buffered_count() == 4
   expect stream.catch_up(lossy) == 2
 }
 
 test "a reader that's behind can be rewound, and is still lossy" {
-  var (stream, reader) = limited(3)
+  var (stream, reader) = numbers(limit: 3)
   lossy = stream.fork_lossy(reader)
   expect_reads(edit stream, reader, 0, 1)
   mark = stream.mark(reader)
@@ -143,7 +117,7 @@ test "a reader that's behind can be rewound, and is still lossy" {
 }
 
 test "a lower limit drops only what no ordinary handle can reach" {
-  var (stream, reader) = limited(none)
+  var (stream, reader) = numbers()
   lossy = stream.fork_lossy(reader)
   expect_reads(edit stream, reader, 0, 3)
   _ = stream.mark(reader)
@@ -159,7 +133,7 @@ test "a lower limit drops only what no ordinary handle can reach" {
 }
 
 test "a reader stays behind when the limit is removed" {
-  var (stream, reader) = limited(1)
+  var (stream, reader) = numbers(limit: 1)
   lossy = stream.fork_lossy(reader)
   expect_reads(edit stream, reader, 0, 2)
   stream.set_limit(none)
@@ -169,7 +143,7 @@ test "a reader stays behind when the limit is removed" {
 }
 
 test "a stream can have only lossy readers, and one pushes out another's items but not its own" {
-  var (stream, reader) = limited(3)
+  var (stream, reader) = numbers(limit: 3)
   lossy = stream.fork_lossy(reader)
   stalled = stream.fork_lossy(reader)
   stream.release(reader)
@@ -181,11 +155,11 @@ test "a stream can have only lossy readers, and one pushes out another's items b
   stream.release(stalled)
   expect stream.buffered_count() == 0
   expect stream.catch_up(stalled) fails :released
-  expect stream.catch_up(Numbers.new(Counter {}, id: 2).1) fails :wrong_stream
+  expect stream.catch_up(numbers(id: 2).1) fails :wrong_stream
 }
 
 test "a fork or a mark of a lossy reader is ordinary" {
-  var (stream, reader) = limited(2)
+  var (stream, reader) = numbers(limit: 2)
   lossy = stream.fork_lossy(reader)
   expect_reads(edit stream, reader, 0, 1)
   if each(false, true) { _ = stream.fork(lossy) } else { _ = stream.mark(lossy) }
@@ -193,7 +167,7 @@ test "a fork or a mark of a lossy reader is ordinary" {
 }
 
 test "blockers are listed in the order they were made, even when they reuse a released one's memory" {
-  var (stream, reader) = limited(none)
+  var (stream, reader) = numbers()
   released = stream.fork(reader)
   mark = stream.mark(reader)
   fork = stream.fork(reader)
@@ -207,7 +181,7 @@ test "blockers are listed in the order they were made, even when they reuse a re
 // The buffer tracks its ordinary handles by blocks of 32 positions, and by 64 and 4,096 blocks.
 test "the earliest ordinary handle is found exactly, however far it is from a stalled lossy reader" {
   gap = each(32, 2048, 131_072) + each(-1, 0, 1)
-  var (stream, reader) = limited(none)
+  var (stream, reader) = numbers()
   lossy = stream.fork_lossy(reader)
   _ = stream.next_batch(reader, count_up, gap)
   mark = stream.mark(reader)
@@ -226,7 +200,7 @@ test "the earliest ordinary handle is found exactly, however far it is from a st
 // handle.
 test "reading and backtracking are quick, however large a backlog a lossy reader keeps" {
   size = 200_000
-  var (stream, reader) = limited(size)
+  var (stream, reader) = numbers(limit: size)
   lossy = stream.fork_lossy(reader)
   expect_reads(edit stream, reader, 0, size - 1)
   for number in size..2 * size {

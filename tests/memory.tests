@@ -1,32 +1,26 @@
 // Measures the memory that a stream keeps and asks for, which no claim can see.
-import forkstream { Reader, Stream }
+import forkstream { Stream }
 import sim
 import tasks
+import ./counter { Counter, Jammed, NumberReader, Numbers, count_up, numbers }
 
-type Numbers = Stream<Int, Int>
-
-fn count_up(edit count: Int) -> Int? {
-  count += 1
-  count
-}
-
-// The ways for a reader that has fallen behind to stop holding a backlog.
+// The ways for a slow reader to stop holding a backlog.
 type Drain = read_on | batch | rewind | release
 
 // Returns a stream that has buffered `size` items, and now holds only the last `left` of them.
 fn drained(size: Int, left: Int, drain: Drain) -> Numbers {
-  var (stream, ahead) = Numbers.new(0, id: 1)
-  behind = stream.fork(ahead)
-  for _ in 0..size - left { _ = stream.next(ahead, count_up) }
-  mark = stream.mark(ahead)
-  for _ in 0..left { _ = stream.next(ahead, count_up) }
+  var (stream, fast) = numbers()
+  slow = stream.fork(fast)
+  for _ in 0..size - left { _ = stream.next(fast, count_up) }
+  mark = stream.mark(fast)
+  for _ in 0..left { _ = stream.next(fast, count_up) }
   expect stream.buffered_count() == size
 
   match drain {
-    :read_on => for _ in 0..size - left { _ = stream.next(behind, count_up) }
-    :batch => _ = stream.next_batch(behind, count_up, size - left)
-    :rewind => stream.rewind(behind, mark)
-    :release => stream.release(behind)
+    :read_on => for _ in 0..size - left { _ = stream.next(slow, count_up) }
+    :batch => _ = stream.next_batch(slow, count_up, size - left)
+    :rewind => stream.rewind(slow, mark)
+    :release => stream.release(slow)
   }
 
   expect stream.buffered_count() == left
@@ -46,7 +40,7 @@ test "a drained backlog gives its memory back" {
 }
 
 fn with_lowered_limit(size: Int, limit: Int) -> Numbers {
-  var (stream, reader) = Numbers.new(0, id: 1)
+  var (stream, reader) = numbers()
   _ = stream.fork_lossy(reader)
   for _ in 0..size { _ = stream.next(reader, count_up) }
   stream.set_limit(limit)
@@ -64,8 +58,7 @@ test "a backlog that's dropped by a lower limit gives its memory back" {
 // The buffer would have to grow if a peek pulled its items before it made room for them.
 test "a stream that has reached its limit allocates nothing more, even during a long peek" {
   limit = each(1000, 1024, 5000)
-  var (stream, reader) = Numbers.new(0, id: 1)
-  stream.set_limit(limit)
+  var (stream, reader) = numbers(limit: limit)
   _ = stream.fork_lossy(reader)
   for _ in 0..limit { _ = stream.next(reader, count_up) }
   expect sim.bytes_allocated(() => {
@@ -81,7 +74,7 @@ test "a backlog's items are moved only a few times each, as it grows and drains"
 }
 
 // Reads `size` items twice, with a new mark and a new reader.
-fn read_twice(edit stream: Numbers, reader: Reader<Int, Int>, size: Int) {
+fn read_twice(edit stream: Numbers, reader: NumberReader, size: Int) {
   mark = stream.mark(reader)
   for _ in 0..size { _ = stream.next(reader, count_up) }
   other = stream.fork_at(mark)
@@ -91,7 +84,7 @@ fn read_twice(edit stream: Numbers, reader: Reader<Int, Int>, size: Int) {
 }
 
 test "steady backtracking reuses the memory of its items and its released handles" {
-  var (stream, reader) = Numbers.new(0, id: 1)
+  var (stream, reader) = numbers()
   read_twice(edit stream, reader, 100)
   expect sim.bytes_allocated(() => for _ in 0..1000 { read_twice(edit stream, reader, 100) }) == 0
 }
@@ -102,7 +95,7 @@ test "steady backtracking allocates nothing, wherever it starts and however far 
   size: u8,
   peeks_first: Bool,
 ) {
-  var (stream, reader) = Numbers.new(0, id: 1)
+  var (stream, reader) = numbers()
   for _ in 0..start { _ = stream.next(reader, count_up) }
   for round in 0..33 {
     bytes = sim.bytes_allocated(() => if peeks_first {
@@ -142,32 +135,35 @@ test "a lone reader's batch copies no item, and takes no more memory for a large
 // What a lone reader may have done before its batch.
 type Prelude = nothing | limit | lossy | peek | failed_fetch | backtrack
 
-data NotReady {}
+// Gives `item` in place of each of the counter's numbers.
+fn repeat<Item: Copy + Owned>(edit source: Counter, item: Item) -> Item? {
+  _ = try count_up(edit source)
+  some(item)
+}
 
 fn bytes_for_lone_batch<Item: Copy + Owned>(item: Item, size: Size, prelude: Prelude) -> Int {
-  var (stream, reader) = Stream<Int, Item>.new(0, id: 1)
+  jams_at = if prelude is :failed_fetch { some(size - 1) } else { none }
+  var (stream, reader) = Stream<Counter, Item>.new(Counter { jams_at }, id: 1)
   sim.bytes_allocated(() => {
     match prelude {
       :nothing => {}
       :limit => stream.set_limit(size)
       :lossy => stream.release(replace(edit reader, stream.fork_lossy(reader)))
-      :peek => _ = stream.peek(reader, (edit _count) => some(item), size - 1)
-      :failed_fetch => _ = stream.next_batch(reader, (edit count) => {
-        count += 1
-        if count == size { fail NotReady {} }
-        some(item)
-      }, size) catch NotReady(_) {
-        []
-      }
+      :peek => _ = stream.peek(reader, (edit source) => repeat(edit source, item), size - 1)
+      :failed_fetch => expect stream.next_batch(
+        reader,
+        (edit source) => repeat(edit source, item),
+        size,
+      ) fails Jammed {}
       :backtrack => {
         mark = stream.mark(reader)
-        _ = stream.next(reader, (edit _count) => some(item))
+        _ = stream.next(reader, (edit source) => repeat(edit source, item))
         stream.rewind(reader, mark)
         stream.release_mark(mark)
       }
     }
 
-    expect stream.next_batch(reader, (edit _count) => some(item), size).size == size
+    expect stream.next_batch(reader, (edit source) => repeat(edit source, item), size).size == size
   })
 }
 

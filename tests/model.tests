@@ -1,6 +1,7 @@
 // Compares a stream with a fully collected list, in which a reader or a mark is just an index.
 import forkstream { Blocker, Mark, Reader, Refusal, Stream }
 import random
+import ./counter { Counter, Jammed, count_up }
 
 type Small = Int where 0 <= it < 8
 
@@ -185,40 +186,31 @@ fn Model.apply(edit self, step: Step) -> Outcome {
   :done
 }
 
-// A source that records what it's asked.
-data Tape { items: List<Text>, at: Size = 0, end_count: Int = 0 }
-data Jammed {}
-
-fn play(edit tape: Tape, jams_at: Int?) -> Text? {
-  if jams_at == tape.at { fail Jammed {} }
-  if tape.at == tape.items.size {
-    tape.end_count += 1
-    return none
-  }
-
-  tape.at += 1
-  tape.items[tape.at - 1]
+// Each step chooses where the source jams, so `fetch` has to pass that on.
+fn next_item(edit source: Counter, jams_at: Int?) -> Text? {
+  source.jams_at = jams_at
+  "item {try count_up(edit source)}"
 }
 
 type Real {
-  stream: Stream<Tape, Text>,
-  readers: List<Reader<Tape, Text>>,
-  marks: List<Mark<Tape, Text>>,
+  stream: Stream<Counter, Text>,
+  readers: List<Reader<Counter, Text>>,
+  marks: List<Mark<Counter, Text>>,
 }
 
-fn Real.new(items: [Text], id: Int) -> Real {
-  var (stream, reader) = Stream<Tape, Text>.new(Tape { items: copy items }, id)
+fn Real.new(size: Size, id: Int) -> Real {
+  var (stream, reader) = Stream<Counter, Text>.new(Counter { ends_at: size }, id)
   mark = stream.mark(reader)
   Real { stream, readers: [reader], marks: [mark] }
 }
 
-fn Real.reader(self, step: Step) -> Reader<Tape, Text> {
+fn Real.reader(self, step: Step) -> Reader<Counter, Text> {
   @readers[Int(step.reader) % @readers.size]
 }
 
-fn Real.mark(self, step: Step) -> Mark<Tape, Text> { @marks[Int(step.mark) % @marks.size] }
+fn Real.mark(self, step: Step) -> Mark<Counter, Text> { @marks[Int(step.mark) % @marks.size] }
 
-fn Real.blocker(self, handle: Made) -> Blocker<Tape, Text> {
+fn Real.blocker(self, handle: Made) -> Blocker<Counter, Text> {
   match handle {
     :reader(at) => :reader(@readers[at])
     :mark(at) => :mark(@marks[at])
@@ -228,15 +220,16 @@ fn Real.blocker(self, handle: Made) -> Blocker<Tape, Text> {
 fn Real.apply(edit self, step: Step, other: Real) -> Outcome {
   reader = if step.foreign is :reader | :both { other.reader(step) } else { @reader(step) }
   mark = if step.foreign is :mark | :both { other.mark(step) } else { @mark(step) }
-  jams_at = step.jams_after.map(count => @stream.source.at + count)
+  jams_at = step.jams_after.map(count => @stream.source.next + count)
   match step.action {
-    :next => return :item(@stream.next(reader, (edit tape) => play(edit tape, jams_at)))
+    :next => return :item(@stream.next(reader, (edit source) => next_item(edit source, jams_at)))
     :next_batch => {
-      batch = @stream.next_batch(reader, (edit tape) => play(edit tape, jams_at), step.distance)
+      batch =
+        @stream.next_batch(reader, (edit source) => next_item(edit source, jams_at), step.distance)
       return :batch(batch)
     }
     :peek => {
-      item = @stream.peek(reader, (edit tape) => play(edit tape, jams_at), step.distance)
+      item = @stream.peek(reader, (edit source) => next_item(edit source, jams_at), step.distance)
       return :item(item)
     }
     :fork => @readers.push(@stream.fork(reader))
@@ -255,10 +248,10 @@ fn Real.apply(edit self, step: Step, other: Real) -> Outcome {
 
 fn expect_agreement(size: Size, steps: [Step]) {
   var model = Model.of(size)
-  var real = Real.new(model.items, id: 1)
+  var real = Real.new(size, id: 1)
 
   // Its handles differ from the first two of `real` only in which stream they belong to.
-  other = Real.new(model.items, id: 2)
+  other = Real.new(size, id: 2)
   for step in steps {
     outcome = real.apply(step, other) catch e {
       match e {
@@ -274,8 +267,8 @@ fn expect_agreement(size: Size, steps: [Step]) {
       == model.marks
 
     pulled = model.pulled()
-    expect real.stream.source.at == pulled and real.stream.pulled_count() == pulled
-    expect real.stream.source.end_count == Int(model.needed > size)
+    expect real.stream.source.next == pulled and real.stream.pulled_count() == pulled
+    expect real.stream.source.ends == Int(model.needed > size)
     expect real.stream.is_exhausted == (model.needed > size)
 
     expect real.stream.handle_count() == live_count(model.readers + model.marks)
@@ -284,9 +277,8 @@ fn expect_agreement(size: Size, steps: [Step]) {
     expect real.stream.blockers() == model.blockers().map(handle => real.blocker(handle))
   }
 
-  (tape, buffered) = (take real.stream).into_parts()
-  expect tape
-    == Tape { items: model.items, at: model.pulled(), end_count: Int(model.needed > size) }
+  (source, buffered) = (take real.stream).into_parts()
+  expect source.next == model.pulled() and source.ends == Int(model.needed > size)
   expect buffered == model.reachable()
 }
 

@@ -1,5 +1,6 @@
 // Tries the kinds of source and item that users will bring.
 import forkstream { Reader, Stream }
+import ./counter { Counter, count_up, numbers }
 
 port Sensor {
   sample() within 1s -> reading(Int) | ended
@@ -130,18 +131,13 @@ test "an inner stream's refusal keeps what was pulled before it" {
   expect runs.buffered_count() == 1 and runs.next(run_reader, last_run) == "a"
 }
 
-fn count_up(edit count: Int) -> Int? {
-  count += 1
-  count
-}
-
 test "an endless source needs only as much room as the gap between its readers" {
   gap = 100
-  var (stream, ahead) = Stream<Int, Int>.new(0, id: 1)
-  behind = stream.fork(ahead)
-  for _ in 0..gap { _ = stream.next(ahead, count_up) }
-  for number in 1..=100_000 {
-    expect stream.next(ahead, count_up) == number + gap and stream.next(behind, count_up) == number
+  var (stream, fast) = numbers()
+  slow = stream.fork(fast)
+  for _ in 0..gap { _ = stream.next(fast, count_up) }
+  for number in 0..100_000 {
+    expect stream.next(fast, count_up) == number + gap and stream.next(slow, count_up) == number
     expect stream.buffered_count() == gap
   }
 }
@@ -177,5 +173,5 @@ fn use_every_call<Source: Any, Item: Copy, E>(
 }
 
 test "no call asks anything of a source's type, or more of an item's than that it can be copied" {
-  expect use_every_call(0, count_up) == (2, [1, 2])
+  expect use_every_call(Counter {}, count_up) == (Counter { next: 2, asks: 2 }, [0, 1])
 }
