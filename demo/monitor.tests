@@ -21,6 +21,18 @@ test "the readings that are left at the end get a mean, before the last chart" {
     == ["spike of 40", "mean of 30", "chart: 20 40", "2 readings pulled, 0 still held"]
 }
 
+test "the last chart is empty if it was redrawn at the last reading" {
+  expect printed_lines([10, 20, 30, 31, 41]) == [
+    "mean of 20",
+    "spike of 31",
+    "spike of 41",
+    "chart: (2 missed) 30 31 41",
+    "mean of 36",
+    "chart:",
+    "5 readings pulled, 0 still held",
+  ]
+}
+
 test "with no readings, there's no mean" {
   expect printed_lines([]) == ["chart:", "0 readings pulled, 0 still held"]
 }

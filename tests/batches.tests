@@ -78,6 +78,16 @@ test "a lossy reader that's behind is refused, even with a count of 0, until it'
   expect stream.next_batch(lossy, count_up, 2) == [4, 5] and stream.buffered_count() == 1
 }
 
+test "a lossy reader is still behind once the source has ended, and catches up to the last items" {
+  var (stream, reader) = numbers(limit: 2, ends_at: 5)
+  lossy = stream.fork_lossy(reader)
+  for number in 0..5 { expect stream.next(reader, count_up) == number }
+  expect stream.next(reader, count_up) is none
+  expect stream.next_batch(lossy, count_up, 10) fails :behind
+  expect stream.catch_up(lossy) == 3 and stream.next_batch(lossy, count_up, 10) == [3, 4]
+  expect stream.buffered_count() == 0 and stream.source.asks == 6
+}
+
 test "a batch whose fetch fails loses no item, and can be tried again" {
   jams_at = each(0..=7)
   var (stream, reader) = numbers(ends_at: 7, jams_at: jams_at)

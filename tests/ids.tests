@@ -32,6 +32,18 @@ test "only its own stream calls a fork released" {
   expect b.next(fork, count_up) fails :wrong_stream
 }
 
+test "a rewind that could refuse both of its handles gives the reader's reason" {
+  var (a, a_reader) = numbers(id: 1)
+  var (b, b_reader) = numbers(id: 2)
+  fork = a.fork(a_reader)
+  mark = a.mark(a_reader)
+  a.release(fork)
+  a.release_mark(mark)
+  expect a.rewind(fork, b.mark(b_reader)) fails :released
+  expect a.rewind(b_reader, mark) fails :wrong_stream
+  expect a.source.asks == 0
+}
+
 // A new stream with its reader marked. The handles of two of these differ only in their stream.
 type Marked { stream: Numbers, reader: NumberReader, mark: Mark<Counter, Int> }
 

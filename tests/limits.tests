@@ -116,6 +116,24 @@ test "a reader that's behind can be rewound, and is still lossy" {
   expect stream.catch_up(lossy) == 1 and stream.next(lossy, count_up) == 4
 }
 
+test "rewinding a reader that's behind drops the items that it was keeping" {
+  var (stream, reader) = numbers(limit: 100)
+  lossy = stream.fork_lossy(reader)
+  for _ in 0..10 { _ = stream.next_batch(reader, count_up, 100) }
+  stream.rewind(lossy, stream.mark(reader))
+  expect stream.buffered_count() == 0 and stream.catch_up(lossy) == 0
+  expect stream.next(lossy, count_up) == 1000 and stream.buffered_count() == 1
+}
+
+test "the items that a reader that's behind was keeping are taken back with the source" {
+  var (stream, reader) = numbers(limit: 3)
+  _ = stream.fork_lossy(reader)
+  for _ in 0..2 { _ = stream.next_batch(reader, count_up, 3) }
+  expect stream.next(reader, count_up) == 6
+  var (source, buffered) = stream.into_parts()
+  expect buffered == [4, 5, 6] and count_up(edit source) == 7
+}
+
 test "a lower limit drops only what no ordinary handle can reach" {
   var (stream, reader) = numbers()
   lossy = stream.fork_lossy(reader)
@@ -140,6 +158,29 @@ test "a reader stays behind when the limit is removed" {
   expect_reads(edit stream, reader, 3, 5)
   expect stream.next(lossy, count_up) fails :behind
   expect stream.catch_up(lossy) == 2 and stream.next(lossy, count_up) == 2
+}
+
+test "a reader stays behind when the limit is raised, and keeps more items from then on" {
+  var (stream, reader) = numbers(limit: 2)
+  lossy = stream.fork_lossy(reader)
+  expect_reads(edit stream, reader, 0, 4)
+  stream.set_limit(4)
+  expect stream.next(reader, count_up) == 5 and stream.buffered_count() == 3
+  expect_reads(edit stream, reader, 6, 7)
+  expect stream.buffered_count() == 4
+  expect stream.next(lossy, count_up) fails :behind
+  expect stream.catch_up(lossy) == 4 and stream.next(lossy, count_up) == 4
+}
+
+test "a lossy reader is refused as full while an ordinary one is in its way" {
+  var (stream, reader) = numbers(limit: 2)
+  lossy = stream.fork_lossy(reader)
+  expect_reads(edit stream, lossy, 0, 1)
+  expect stream.next(lossy, count_up) fails :full
+  expect stream.blockers() == [:reader(reader)]
+  stream.release(reader)
+  expect stream.buffered_count() == 0 and stream.blockers().is_empty()
+  expect stream.next(lossy, count_up) == 2
 }
 
 test "a stream can have only lossy readers, and one pushes out another's items but not its own" {
@@ -176,6 +217,16 @@ test "blockers are listed in the order they were made, even when they reuse a re
   expect stream.next(reader, count_up) == 0
   expect stream.blockers() == [:mark(mark), :reader(fork), :reader(last)]
   expect last != released
+}
+
+test "a reader that's rewound is listed by when it was made, and not by when it got there" {
+  var (stream, reader) = numbers()
+  slow = stream.fork(reader)
+  mark = stream.mark(slow)
+  expect_reads(edit stream, reader, 0, 1)
+  expect stream.blockers() == [:reader(slow), :mark(mark)]
+  stream.rewind(reader, mark)
+  expect stream.blockers() == [:reader(reader), :reader(slow), :mark(mark)]
 }
 
 // The buffer tracks its ordinary handles by blocks of 32 positions, and by 64 and 4,096 blocks.
