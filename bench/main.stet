@@ -5,7 +5,8 @@ const item_count = 20_000_000
 
 type Numbers = Stream<Int, Int>
 
-fn count_up(edit count: Int) -> Int? {
+// This is barer than the tests' source, so that the times are the stream's own.
+fn next_number(edit count: Int) -> Int? {
   if count == item_count { return none }
   count += 1
   count
@@ -19,7 +20,7 @@ fn read_in_turns(reader_count: Int, burst: Int, round_count: Int) -> Int {
   for _ in 0..round_count {
     for reader in readers {
       for _ in 0..burst {
-        total += stream.next(reader, count_up) else panic("there are enough")
+        total += stream.next(reader, next_number) else panic("there are enough")
       }
     }
   }
@@ -33,10 +34,10 @@ fn backtrack() -> Int {
   var total = 0
   loop {
     mark = stream.mark(reader)
-    total += stream.next(reader, count_up) else return total
+    total += stream.next(reader, next_number) else return total
     stream.rewind(reader, mark)
     stream.release_mark(mark)
-    total += stream.next(reader, count_up) else return total
+    total += stream.next(reader, next_number) else return total
   }
 }
 

@@ -5,7 +5,7 @@ set -eu
 
 folder=$(mktemp -d)
 trap 'rm -rf "$folder"' EXIT
-for name in large batches retries stalled bytes; do
-  stet build "bench/$name.stet" -o "$folder/$name"
-  "$folder/$name"
+for program in tests/large/*.stet; do
+  stet build "$program" -o "$folder/program"
+  "$folder/program"
 done

@@ -1,8 +1,9 @@
 // Checks that no call is slowed by stalled lossy readers, whatever other call comes between. It
 // repeats every pair of calls in every layout, which takes seconds if either one looks at each held
-// item or each lossy reader, and milliseconds otherwise. test/large.sh runs it.
-import forkstream { Mark, Reader, Refusal, Stream }
-import tasks
+// item or each lossy reader, and milliseconds otherwise.
+import forkstream { Mark, Refusal }
+import ../budget
+import ../counter { Counter, Jammed, NumberReader, Numbers, count_up, numbers }
 
 const backlog = 600_000
 const stalled_count = 80_000
@@ -37,28 +38,20 @@ type Call =
   // Makes or releases a mark on a stalled reader, so that the earliest ordinary handle jumps.
   | lossy_mark
 
-data NotReady {}
-
-fn count_up(edit count: Int) -> Int? {
-  count += 1
-  count
-}
-
-fn not_ready(edit _count: Int) -> Int? { fail NotReady {} }
+fn jam(edit _source: Counter) -> Int? { fail Jammed {} }
 
 // A full stream, most of whose items only lossy readers can reach.
-type Scene {
-  stream: Stream<Int, Int>,
-  fast: Reader<Int, Int>,
-  slow: Reader<Int, Int>,
+type FullStream {
+  stream: Numbers,
+  fast: NumberReader,
+  slow: NumberReader,
   // This one is at the first item.
-  lossy: Reader<Int, Int>,
-  mark: Mark<Int, Int>? = none,
+  lossy: NumberReader,
+  mark: Mark<Counter, Int>? = none,
 }
 
-fn Scene.new(layout: Layout) -> Scene {
-  var (stream, fast) = Stream<Int, Int>.new(0, id: 1)
-  stream.set_limit(backlog)
+fn FullStream.new(layout: Layout) -> FullStream {
+  var (stream, fast) = numbers(limit: backlog)
   lossy = stream.fork_lossy(fast)
   for _ in 0..stalled_count {
     _ = stream.fork_lossy(fast)
@@ -70,24 +63,24 @@ fn Scene.new(layout: Layout) -> Scene {
   slow = stream.fork(fast)
   for _ in 0..slow_lag { _ = stream.next(fast, count_up) }
   _ = stream.catch_up(lossy)
-  Scene { stream, fast, slow, lossy }
+  FullStream { stream, fast, slow, lossy }
 }
 
-fn Scene.backtrack(edit self, reader: Reader<Int, Int>) {
+fn FullStream.backtrack(edit self, reader: NumberReader) {
   mark = @stream.mark(reader)
   _ = @stream.next(reader, count_up)
   @stream.rewind(reader, mark)
   @stream.release_mark(mark)
 }
 
-fn Scene.make(edit self, call: Call) {
+fn FullStream.make(edit self, call: Call) {
   match call {
     :refused_batch => _ = @stream.next_batch(@fast, count_up, backlog)
     :refused_peek => _ = @stream.peek(@fast, count_up, backlog - 1)
     :refused_limit => @stream.set_limit(1)
-    :failed_read => _ = @stream.next(@fast, not_ready)
-    :failed_batch => _ = @stream.next_batch(@fast, not_ready, room)
-    :failed_peek => _ = @stream.peek(@fast, not_ready, room - 1)
+    :failed_read => _ = @stream.next(@fast, jam)
+    :failed_batch => _ = @stream.next_batch(@fast, jam, room)
+    :failed_peek => _ = @stream.peek(@fast, jam, room - 1)
     :accepted_limit => @stream.set_limit(backlog + Int(@stream.limit() == backlog))
     :blockers => if @stream.blockers().size != 1 { panic("one handle is the earliest") }
     :counts => if @stream.handle_count() < stalled_count or @stream.buffered_count() != backlog {
@@ -116,14 +109,14 @@ fn Scene.make(edit self, call: Call) {
 }
 
 // Whether the call ends as its name says.
-fn Scene.ends_rightly(edit self, call: Call) -> Bool {
+fn FullStream.ends_rightly(edit self, call: Call) -> Bool {
   is_refused = call is :refused_batch | :refused_peek | :refused_limit
   needs_source = call is :failed_read | :failed_batch | :failed_peek
   is_full = is_refused or (needs_source and @mark is not none)
   @make(call) catch e {
     return match e {
       Refusal(reason) => reason is :full and is_full
-      NotReady(_) => needs_source and not is_full
+      Jammed(_) => needs_source and not is_full
     }
   }
 
@@ -131,33 +124,21 @@ fn Scene.ends_rightly(edit self, call: Call) -> Bool {
 }
 
 fn repeats_rightly(layout: Layout, first: Call, second: Call) -> Bool {
-  var scene = Scene.new(layout)
+  var full = FullStream.new(layout)
   for _ in 0..round_count {
-    if not scene.ends_rightly(first) or not scene.ends_rightly(second) { return false }
+    if not full.ends_rightly(first) or not full.ends_rightly(second) { return false }
   }
 
   true
 }
 
-fn main() -> u8 {
-  limits = tasks.Limits { cpu: :total(1s) }
+fn main() {
   for layout in Layout.all {
     for index, first in Call.all {
       for second in Call.all[index + 1..] {
-        is_right = tasks.isolated(
-          limits,
-          () => repeats_rightly(layout, first, second),
-        ) catch tasks.StopReport(_) {
-          false
-        }
-
-        if not is_right {
-          Log.line("{first} and {second} were too slow, or ended wrongly, in the layout {layout}")
-          return 1
-        }
+        name = "{first} and {second} in the layout {layout}"
+        budget.check(name, cpu: 1s, () => repeats_rightly(layout, first, second))
       }
     }
   }
-
-  0
 }
