@@ -1,10 +1,10 @@
-// Compares a stream with a fully collected list, in which a reader or a mark is just an index.
+// Compares a stream with a fully collected list, after each step of many kinds of run.
 import forkstream { Refusal }
 import random
 import ./counter { Jammed }
 import ./model/collected { Model, live_count }
 import ./model/driver { Real }
-import ./model/planner { busy_run }
+import ./model/planner { Plan, busy_run }
 import ./model/terms { Action, Foreign, Outcome, Small, Step }
 
 fn expect_agreement(size: Size, steps: [Step]) {
@@ -50,40 +50,59 @@ test "a stream agrees with a collected list" (size: Small, steps: List<Step>) {
 }
 
 test "it agrees on why each call is refused, for live, released and foreign handles" {
-  first = Step { action: :next, reader: 0, mark: 0, distance: 0, jams_after: none }
-  expect_agreement(3, [
-    Step { ..first, action: each(:peek, :release) },
-    Step { ..first, action: each(:peek, :release_mark) },
-    Step { ..first, action: each(Action.all), distance: each(0, 2), foreign: each(Foreign.all) },
-  ])
+  step = Step { action: :peek, reader: 0, mark: 0, distance: 0, count: 0, jams_after: none }
+  var steps = List<Step>()
+  for action in [Action.peek, :release, :release_mark] {
+    if each(false, true) { steps.push(Step { ..step, action }) }
+  }
+
+  reach = each(0, 2)
+  last = Step { ..step, action: each(Action.all), foreign: each(Foreign.all) }
+  steps.push(Step { ..last, distance: reach, count: reach })
+  expect_agreement(3, steps)
 }
 
 test "it agrees for every run of four actions" {
   actions = [each(Action.all), each(Action.all), each(Action.all), each(Action.all)]
 
   // The steps use the second reader and mark once there is one. Then the first reader reads on.
-  var steps =
-    actions.map(action => Step { action, reader: 1, mark: 1, distance: 1, jams_after: none })
-  steps.grow_by(4, Step { action: :next, reader: 0, mark: 0, distance: 0, jams_after: none })
+  var steps = actions.map(action => Step {
+    action,
+    reader: 1,
+    mark: 1,
+    distance: 1,
+    count: 1,
+    jams_after: none,
+  })
+
+  steps.grow_by(4, Step {
+    action: :next,
+    reader: 0,
+    mark: 0,
+    distance: 0,
+    count: 0,
+    jams_after: none,
+  })
+
   expect_agreement(3, steps)
 }
 
 test "it agrees over long runs in which most handles have been released" {
   var rng = random.new(each(0..10))
   actions = Action.all + List.filled(24, Action.next)
-  steps = List.filled_by(1500, _ => Step {
-    action: actions[rng.below(actions.size)],
-    reader: u16(rng.below(256)),
-    mark: u16(rng.below(256)),
-    distance: rng.below(8),
-    jams_after: none,
+  steps = List.filled_by(1500, _ => {
+    action = actions[rng.below(actions.size)]
+    reader = u16(rng.below(256))
+    mark = u16(rng.below(256))
+    reach = rng.below(8)
+    Step { action, reader, mark, distance: reach, count: reach, jams_after: none }
   })
 
   expect_agreement(200, steps)
 }
 
 test "it agrees over long, busy runs" (seed: u32) {
-  steps = busy_run(seed, 50, crowd: 4, has_limits: each(false, true))
+  steps = busy_run(seed, 50, crowd: 4, plan: each(Plan.all))
   expect_agreement(50, steps)
 
   // This one ends the stream while it still has handles.
@@ -92,7 +111,7 @@ test "it agrees over long, busy runs" (seed: u32) {
 
 test "it agrees over long runs that are known to reach every kind of outcome" {
   size = 300
-  steps = busy_run(u32(each(0..4)), size, crowd: each(2, 5, 16))
+  steps = busy_run(u32(each(0..4)), size, crowd: each(2, 5, 16), plan: :unlimited)
   expect_agreement(size, steps)
 
   // A change to the plan could otherwise leave these runs testing very little.
@@ -105,7 +124,7 @@ test "it agrees over long runs that are known to reach every kind of outcome" {
 }
 
 test "it agrees for every run of three actions by a lossy reader that's behind, or about to be" {
-  step = Step { action: :next, reader: 0, mark: 1, distance: 1, jams_after: none }
+  step = Step { action: :next, reader: 0, mark: 1, distance: 1, count: 1, jams_after: none }
   var steps: List<Step> = [
     Step { ..step, action: :fork_lossy },
     Step { ..step, action: :release_mark },
@@ -125,7 +144,7 @@ test "it agrees for every run of three actions by a lossy reader that's behind, 
 
 test "it agrees over long runs that are known to fill the stream and leave readers behind" {
   size = 300
-  steps = busy_run(u32(each(0..4)), size, crowd: each(3, 5), has_limits: true)
+  steps = busy_run(u32(each(0..4)), size, crowd: each(3, 5), plan: :limited)
   expect_agreement(size, steps)
 
   var model = Model.of(size)
@@ -137,16 +156,20 @@ test "it agrees over long runs that are known to fill the stream and leave reade
 }
 
 test "it agrees for every two batches, whatever the limit, the other readers and the failures" {
-  step = Step { action: :next_batch, reader: 0, mark: 0, distance: 0, jams_after: none }
-  expect_agreement(4, [
+  step = Step { action: :next_batch, reader: 0, mark: 0, distance: 0, count: 0, jams_after: none }
+  var steps: List<Step> = [
     Step { ..step, action: :release_mark },
     Step { ..step, action: :set_limit, limit: each(none, some(2), some(3)) },
+  ]
 
-    // The peek makes no second reader, so then the first one reads both batches.
-    Step { ..step, action: each(:peek, :fork, :fork_lossy) },
-    Step { ..step, distance: each(0..=5), jams_after: each(none, some(0), some(2)) },
-    Step { ..step, distance: each(0..=5), reader: each(0, 1) },
-    step,
-    Step { ..step, action: :next },
-  ])
+  // Unless this makes a second reader, the first one reads both batches.
+  if each(false, true) {
+    steps.push(Step { ..step, action: each(:peek, :fork, :fork_lossy) })
+  }
+
+  steps.push(Step { ..step, count: each(0..=5), jams_after: each(none, some(0), some(2)) })
+  steps.push(Step { ..step, count: each(0..=5), reader: each(0, 1) })
+  steps.push(step)
+  steps.push(Step { ..step, action: :next })
+  expect_agreement(4, steps)
 }

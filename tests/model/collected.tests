@@ -92,35 +92,42 @@ fn Model.read_batch(edit self, reader: Int, count: Int, jams_after: Small?) -> O
   :batch(batch)
 }
 
+fn Model.add_reader(edit self, place: Int?) {
+  @made.push(:reader(@readers.size))
+  @readers.push(place)
+}
+
+fn Model.add_mark(edit self, place: Int?) {
+  @made.push(:mark(@marks.size))
+  @marks.push(place)
+}
+
 pub fn Model.apply(edit self, step: Step) -> Outcome {
   reader = Int(step.reader) % @readers.size
   mark = Int(step.mark) % @marks.size
-  if step.action is not (:fork_at | :release_mark | :set_limit) {
+  if step.action.takes_reader {
     if step.foreign is :reader | :both { return :refused(:wrong_stream) }
     index = @readers[reader] else return :refused(:released)
-    if step.action is :next | :next_batch | :peek | :mark | :fork | :fork_lossy
-        and index < @dropped {
-      return :refused(:behind)
-    }
+    if step.action.refuses_behind and index < @dropped { return :refused(:behind) }
   }
 
-  if step.action is :rewind | :fork_at | :release_mark {
+  if step.action.takes_mark {
     if step.foreign is :mark | :both { return :refused(:wrong_stream) }
     if @marks[mark] is none { return :refused(:released) }
   }
 
   match step.action {
     :next => return @read(reader, step.jams_after)
-    :next_batch => return @read_batch(reader, step.distance, step.jams_after)
+    :next_batch => return @read_batch(reader, step.count, step.jams_after)
     :peek => {
       index = @readers[reader] else panic("it's live")
       return @look(index, step.distance, step.jams_after)
     }
-    :fork => @readers.push(@readers[reader])
+    :fork => @add_reader(@readers[reader])
     :release => @readers[reader] = none
-    :mark => @marks.push(@readers[reader])
+    :mark => @add_mark(@readers[reader])
     :rewind => @readers[reader] = @marks[mark]
-    :fork_at => @readers.push(@marks[mark])
+    :fork_at => @add_reader(@marks[mark])
     :release_mark => @marks[mark] = none
     :set_limit => {
       kept = @pulled() - (@earliest_ordinary() else @pulled())
@@ -130,7 +137,7 @@ pub fn Model.apply(edit self, step: Step) -> Outcome {
     }
     :fork_lossy => {
       @lossy.add(@readers.size)
-      @readers.push(@readers[reader])
+      @add_reader(@readers[reader])
     }
     :catch_up => {
       index = @readers[reader] else panic("it's live")
@@ -141,7 +148,5 @@ pub fn Model.apply(edit self, step: Step) -> Outcome {
     }
   }
 
-  if step.action is :fork | :fork_at | :fork_lossy { @made.push(:reader(@readers.size - 1)) }
-  if step.action is :mark { @made.push(:mark(@marks.size - 1)) }
   :done
 }

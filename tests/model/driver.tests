@@ -42,7 +42,7 @@ pub fn Real.apply(edit self, step: Step, other: Real) -> Outcome {
     :next => return :item(@stream.next(reader, (edit source) => next_item(edit source, jams_at)))
     :next_batch => {
       batch =
-        @stream.next_batch(reader, (edit source) => next_item(edit source, jams_at), step.distance)
+        @stream.next_batch(reader, (edit source) => next_item(edit source, jams_at), step.count)
       return :batch(batch)
     }
     :peek => {

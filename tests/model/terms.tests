@@ -5,31 +5,32 @@ pub type Small = Int where 0 <= it < 8
 
 pub type SmallLimit = Int where 1 <= it <= 8
 
-pub type Action =
-  | next
-  | next_batch
-  | peek
-  | fork
-  | release
-  | mark
-  | rewind
-  | fork_at
-  | release_mark
-  | set_limit
-  | fork_lossy
-  | catch_up
+pub table Action | takes_reader: Bool | takes_mark: Bool | refuses_behind: Bool {
+  next           | true               | false            | true
+  next_batch     | true               | false            | true
+  peek           | true               | false            | true
+  fork           | true               | false            | true
+  release        | true               | false            | false
+  mark           | true               | false            | true
+  rewind         | true               | true             | false
+  fork_at        | false              | true             | false
+  release_mark   | false              | true             | false
+  set_limit      | false              | false            | false
+  fork_lossy     | true               | false            | true
+  catch_up       | true               | false            | false
+}
 
 // Which of a step's handles come from another stream.
 pub type Foreign = neither | reader | mark | both
 
 // `reader` and `mark` pick from those that have been made so far, whether or not they're still
-// live. If the step asks for more than `jams_after` new items, the source fails. A batch takes
-// `distance` as its count.
+// live. If the step asks for more than `jams_after` new items, the source fails.
 pub data Step {
   action: Action,
   reader: u16,
   mark: u16,
   distance: Small,
+  count: Small,
   jams_after: Small?,
   foreign: Foreign = :neither,
   limit: SmallLimit? = none,
