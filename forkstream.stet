@@ -82,10 +82,10 @@ pub unique type Stream<Source: Any, Item: Copy> {
   next_serial: Int,
 }
   claim every at: Int {
-    @buffer.holds_at(at, :ordinary) == ordinary_count(@entries, at)
+    @buffer.holds.count(at, :ordinary) == ordinary_count(@entries, at)
   }
   claim every at: Int {
-    @buffer.holds_at(at, :lossy) == lossy_count(@entries, @buffer.start, at)
+    @buffer.holds.count(at, :lossy) == lossy_count(@entries, @buffer.start, at)
   }
   claim @buffer.is_trimmed()
   claim every entry in @entries.values { entry.serial < @next_serial }
@@ -465,7 +465,7 @@ fn Stream.entry_of(self, handle: Handle) -> Entry {
 
   claim if @is_behind(handle) { @kind(handle) == :lossy }
   claim if succeeds {
-    @buffer.holds_at(max(result.position, @buffer.start), result.kind) > 0
+    @buffer.holds.count(max(result.position, @buffer.start), result.kind) > 0
   }
 
   claim if fails Refusal(reason) { reason == @refusal(handle) }
@@ -486,7 +486,7 @@ fn Stream.entry_unless_behind(self, handle: Handle) -> Entry {
 }
 
 fn Stream.open(edit self, position: Int, kind: Kind, is_mark: Bool = false) -> Handle {
-  proved require @buffer.is_held_at(position)
+  proved require @buffer.holds.is_held_at(position)
 
   @buffer.hold(position, kind)
   @ordinary.push(is_member: kind is :ordinary)
@@ -567,7 +567,7 @@ fn earliest_ids(entries: IdMap<Entry>, among: Subset) -> List<Id<Entry>> {
 // Whether the limit rules out looking `distance` past `position`. An exhausted source has nothing
 // more to make room for.
 fn Stream.lacks_room(self, position: Int, distance: Distance) -> Bool {
-  proved require @buffer.is_held_at(position)
+  proved require @buffer.holds.is_held_at(position)
   claim result == @is_full_for(position, distance)
   claim result or @is_exhausted or @buffer.has_room(position, distance)
 
@@ -590,7 +590,7 @@ fn Stream.has_ordinary_before(self, position: Int) -> Bool {
 
 // Drops the oldest item, which leaves behind any lossy readers that were at it.
 fn Stream.drop_oldest(edit self) {
-  proved require @buffered() > 0 and @buffer.holds_at(@buffer.start, :ordinary) == 0
+  proved require @buffered() > 0 and @buffer.holds.count(@buffer.start, :ordinary) == 0
   claim identical(@entries, old @entries) and @next_serial == old @next_serial
   claim @buffer.has_dropped_one_of(old @buffer)
 
@@ -608,7 +608,7 @@ internal fn Stream.fill<Source: Any, Item: Copy, E>(
 ) -> Bool fails E {
   spec wanted = position + distance
 
-  proved require @buffer.is_held_at(position)
+  proved require @buffer.holds.is_held_at(position)
   proved require @is_exhausted or @buffer.has_room(position, distance)
   claim identical(@entries, old @entries) and @next_serial == old @next_serial
   claim old @buffer.start <= @buffer.start <= position
@@ -624,7 +624,7 @@ internal fn Stream.fill<Source: Any, Item: Copy, E>(
   // This counts from `position`, since position + distance could overflow. It's a `for` so that an
   // importer can see that it ends, without Buffer's claims.
   for ahead in @buffer.end() - position..=distance {
-    invariant @pulled() == position + ahead and @buffer.is_held_at(position)
+    invariant @pulled() == position + ahead and @buffer.holds.is_held_at(position)
 
     // So if the buffer is at its limit, only lossy readers other than this one hold its first item.
     invariant @is_exhausted or @buffer.has_room(position, distance)

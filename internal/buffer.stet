@@ -21,12 +21,12 @@ pub type Buffer<Item: Copy> {
   // The most items that there may be.
   pub readonly limit: Limit? = none,
   items: Deque<Item>,
-  holds: Holds,
+  pub readonly holds: Holds,
   // The most items that there have been since spare capacity was last freed.
   peak_size: Size = 0,
 }
-  claim 0 <= @holds.floor() <= @start
-  claim every at: Int { @start <= at <= @exact_end() or not @is_held_at(at) }
+  claim 0 <= @holds.first_position() <= @start
+  claim every at: Int { @start <= at <= @exact_end() or not @holds.is_held_at(at) }
   claim @fits(@limit)
   claim every method except [set_limit] { @limit == old @limit }
 
@@ -36,8 +36,8 @@ pub type Buffer<Item: Copy> {
 // Returns an empty buffer with one ordinary hold, on position 0.
 pub fn Buffer.new() -> Buffer<Item> {
   claim result.start == 0 and result.size() == 0 and result.limit is none
-  claim every at: Int { result.holds_at(at, :ordinary) == Int(at == 0) }
-  claim every at: Int { result.holds_at(at, :lossy) == 0 }
+  claim every at: Int { result.holds.count(at, :ordinary) == Int(at == 0) }
+  claim every at: Int { result.holds.count(at, :lossy) == 0 }
 
   var holds = Holds.new()
   holds.add(0, :ordinary)
@@ -58,7 +58,7 @@ pub fn Buffer.has_ordinary_hold_before(self, position: Int) -> Bool {
   // A single read only asks about the first item, if any.
   if position <= @start { return false }
   if @holds.has(@start, :ordinary) { return true }
-  position > @start + 1 and @holds.first_ordinary() is some(first) and first < position
+  position > @start + 1 and @holds.earliest_ordinary() is some(earliest) and earliest < position
 }
 
 pub fn Buffer.into_list(take self) -> List<Item> { @items.into_list() }
@@ -78,7 +78,7 @@ pub inline fn Buffer.push(edit self, take item: Item) {
     at == old @exact_end() or identical(@item_at(at), (old self).item_at(at))
   }
 
-  claim @has_holds_of(old self)
+  claim @holds.has_counts_of(old @holds)
 
   @items.push_back(item)
   if @items.size > @peak_size {
@@ -91,7 +91,7 @@ pub fn Buffer.hold(edit self, position: Int, kind: Kind) {
   proved require @start <= position <= @exact_end()
   claim @start == old @start and @keeps_items_of(old self)
   claim every at: Int, of: Kind {
-    @holds_at(at, of) == (old self).holds_at(at, of) + Int(at == position and of == kind)
+    @holds.count(at, of) == (old self).holds.count(at, of) + Int(at == position and of == kind)
   }
 
   @holds.add(position, kind)
@@ -99,10 +99,10 @@ pub fn Buffer.hold(edit self, position: Int, kind: Kind) {
 
 // Removes a hold, and drops the items that only it could reach.
 pub inline fn Buffer.release(edit self, position: Int, kind: Kind) {
-  proved require @is_trimmed() and @holds_at(position, kind) > 0
+  proved require @is_trimmed() and @holds.count(position, kind) > 0
   claim @keeps_items_of(old self) and @is_trimmed()
   claim every at: Int, of: Kind {
-    @holds_at(at, of) == (old self).holds_at(at, of) - Int(at == position and of == kind)
+    @holds.count(at, of) == (old self).holds.count(at, of) - Int(at == position and of == kind)
   }
 
   if @holds.remove(position, kind) and position == @start { @trim() }
@@ -110,9 +110,9 @@ pub inline fn Buffer.release(edit self, position: Int, kind: Kind) {
 
 // Moves a hold, and drops the items that only it could reach.
 pub inline fn Buffer.move_hold(edit self, from: Int, to: Int, kind: Kind) {
-  proved require @is_trimmed() and @holds_at(from, kind) > 0 and @start <= to <= @exact_end()
+  proved require @is_trimmed() and @holds.count(from, kind) > 0 and @start <= to <= @exact_end()
   claim @keeps_items_of(old self) and @is_trimmed()
-  claim @has_moved_hold_of(old self, from, to, kind)
+  claim @holds.has_moved(old @holds, from, to, kind)
 
   if @holds.move(from, to, kind) and from == @start { @trim() }
 }
@@ -120,10 +120,10 @@ pub inline fn Buffer.move_hold(edit self, from: Int, to: Int, kind: Kind) {
 // Moves a hold past the item at its position, and returns that item. The last hold to pass an item
 // gets the item itself, so a lone reader never copies one.
 pub inline fn Buffer.pass(edit self, position: Int, kind: Kind) -> Item {
-  proved require @is_trimmed() and @holds_at(position, kind) > 0 and position < @exact_end()
+  proved require @is_trimmed() and @holds.count(position, kind) > 0 and position < @exact_end()
   claim identical(some(result), (old self).item_at(position))
   claim @keeps_items_of(old self) and @is_trimmed()
-  claim @has_moved_hold_of(old self, position, position + 1, kind)
+  claim @holds.has_moved(old @holds, position, position + 1, kind)
 
   is_last = @holds.move(position, position + 1, kind) and position == @start
   if is_last { @pop_first() } else { @items[position - @start] }
@@ -131,18 +131,18 @@ pub inline fn Buffer.pass(edit self, position: Int, kind: Kind) -> Item {
 
 // Moves a hold past `count` items, and returns them.
 pub fn Buffer.pass_batch(edit self, position: Int, count: Int, kind: Kind) -> List<Item> {
-  proved require @is_trimmed() and @holds_at(position, kind) > 0
+  proved require @is_trimmed() and @holds.count(position, kind) > 0
   proved require 0 <= count <= @exact_end() - position
   claim result.size == count
   claim every i, item in result { identical(some(item), (old self).item_at(position + i)) }
   claim @keeps_items_of(old self) and @is_trimmed()
-  claim @has_moved_hold_of(old self, position, position + count, kind)
+  claim @holds.has_moved(old @holds, position, position + count, kind)
 
   var items = List<Item>()
   items.reserve(count)
   for done in 0..count {
     invariant @keeps_items_of(old self) and @is_trimmed() and @limit == old @limit
-    invariant @has_moved_hold_of(old self, position, position + done, kind)
+    invariant @holds.has_moved(old @holds, position, position + done, kind)
 
     items.push(@pass(position + done, kind))
   }
@@ -152,7 +152,7 @@ pub fn Buffer.pass_batch(edit self, position: Int, count: Int, kind: Kind) -> Li
 
 // Drops the first item, and moves its lossy holds on to the next, so that they keep what remains.
 pub fn Buffer.drop_oldest(edit self) {
-  proved require @is_trimmed() and @size() > 0 and @holds_at(@start, :ordinary) == 0
+  proved require @is_trimmed() and @size() > 0 and @holds.count(@start, :ordinary) == 0
   claim @has_dropped_one_of(old self) and @is_trimmed()
 
   @holds.move_lossy_on(@start)
@@ -161,7 +161,7 @@ pub fn Buffer.drop_oldest(edit self) {
 
 // Drops the items that no hold can reach.
 fn Buffer.trim(edit self) {
-  claim @keeps_items_of(old self) and @has_holds_of(old self) and @is_trimmed()
+  claim @keeps_items_of(old self) and @holds.has_counts_of(old @holds) and @is_trimmed()
 
   // An importer can't prove that a `while` ends here, since that would take Buffer's claims.
   for _ in 0..@items.size {
@@ -171,14 +171,14 @@ fn Buffer.trim(edit self) {
 }
 
 inline fn Buffer.pop_first(edit self) -> Item {
-  proved require @items.size > 0 and not @is_held_at(@start)
+  proved require @items.size > 0 and not @holds.is_held_at(@start)
   claim identical(some(result), (old self).item_at(old @start))
   claim @start == old @start + 1 and @keeps_items_of(old self)
-  claim @has_holds_of(old self)
+  claim @holds.has_counts_of(old @holds)
 
   item = @items.pop_front() else panic("the callers know that there's an item")
   @start += 1
-  @holds.forget_before(@start)
+  @holds.forget_one_block_before(@start)
   if @peak_size > small_size and @items.size < @peak_size / 4 {
     shrink(edit @items, edit @holds)
     @peak_size = @items.size
@@ -201,36 +201,12 @@ pub spec fn Buffer.item_at(self, position: Int) -> Item? {
   if @start <= position < @exact_end() { some(@items.items()[position - @start]) } else { none }
 }
 
-pub spec fn Buffer.holds_at(self, position: Int, kind: Kind) -> Int { @holds.count(position, kind) }
-
-pub spec fn Buffer.is_held_at(self, position: Int) -> Bool {
-  @holds_at(position, :ordinary) > 0 or @holds_at(position, :lossy) > 0
-}
-
-pub spec fn Buffer.has_holds_of(self, before: Buffer<Item>) -> Bool {
-  every at: Int, kind: Kind { @holds_at(at, kind) == before.holds_at(at, kind) }
-}
-
-// Whether this has the holds of `before`, apart from one of this kind that has moved.
-pub spec fn Buffer.has_moved_hold_of(
-  self,
-  before: Buffer<Item>,
-  from: Int,
-  to: Int,
-  kind: Kind,
-) -> Bool {
-  every at: Int, of: Kind {
-    @holds_at(at, of)
-      == before.holds_at(at, of) - Int(at == from and of == kind) + Int(at == to and of == kind)
-  }
-}
-
 pub spec fn Buffer.fits(self, limit: Limit?) -> Bool {
   if limit is some(most) { @items.size <= most } else { true }
 }
 
 pub spec fn Buffer.can_drop_to(self, position: Int) -> Bool {
-  every at: Int { at >= position or @holds_at(at, :ordinary) == 0 }
+  every at: Int { at >= position or @holds.count(at, :ordinary) == 0 }
 }
 
 // Whether the limit leaves room for the item that's `distance` past `position`, without dropping
@@ -244,16 +220,18 @@ pub spec fn Buffer.has_room(self, position: Int, distance: Int) -> Bool {
 pub spec fn Buffer.has_dropped_one_of(self, before: Buffer<Item>) -> Bool {
   @start == before.start + 1
     and @keeps_items_of(before)
-    and @holds_at(@start, :lossy)
-      == before.holds_at(before.start, :lossy) + before.holds_at(@start, :lossy)
-    and every at: Int { @holds_at(at, :ordinary) == before.holds_at(at, :ordinary) }
+    and @holds.count(@start, :lossy)
+      == before.holds.count(before.start, :lossy) + before.holds.count(@start, :lossy)
     and every at: Int {
-      at <= @start or @holds_at(at, :lossy) == before.holds_at(at, :lossy)
+      @holds.count(at, :ordinary) == before.holds.count(at, :ordinary)
+    }
+    and every at: Int {
+      at <= @start or @holds.count(at, :lossy) == before.holds.count(at, :lossy)
     }
 }
 
 // Whether every item is within reach of a hold.
-pub spec fn Buffer.is_trimmed(self) -> Bool { @items.size == 0 or @is_held_at(@start) }
+pub spec fn Buffer.is_trimmed(self) -> Bool { @items.size == 0 or @holds.is_held_at(@start) }
 
 // Whether this has the same items as `before`, apart from any that were dropped from the front.
 pub spec fn Buffer.keeps_items_of(self, before: Buffer<Item>) -> Bool {

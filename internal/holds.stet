@@ -15,63 +15,68 @@ pub type Position = Int where it >= 0
 pub type Kind = ordinary | lossy
 
 // The holds on one position. A u32 is enough, since a stream's IdMap has no room for more handles.
-type Counts { ordinary: u32 = 0, lossy: u32 = 0 }
+type Counts { ordinary_count: u32 = 0, lossy_count: u32 = 0 }
 
 fn Counts.of(self, kind: Kind) -> edit u32 {
-  if kind is :lossy { @lossy } else { @ordinary }
+  if kind is :lossy { @lossy_count } else { @ordinary_count }
 }
 
-fn Counts.is_zero(self) -> Bool { @ordinary == 0 and @lossy == 0 }
+fn Counts.is_zero(self) -> Bool { @ordinary_count == 0 and @lossy_count == 0 }
 
 type Block = [Counts; block_size]
 
 pub type Holds {
   // How many blocks have been forgotten, which is the number of the first that's left.
-  first: Int where it >= 0,
+  first_block: Int where it >= 0,
   // These only go as far as some hold has been. Counts can take more room than the items do, so the
   // items that are only waiting to be read have none.
   blocks: Deque<Block>,
   // The numbers of the blocks that have an ordinary hold.
-  ordinary: BitTree,
+  ordinary_blocks: BitTree,
   // How far apart two holds can be, which only decides how much room is reserved.
   span: Size = 0,
 }
-  claim every number: Int { @ordinary.has(number) == @has_ordinary_in(number) }
-  claim every method except [forget_before] { @floor() == (old self).floor() }
+  claim every number: Int { @ordinary_blocks.has(number) == @has_ordinary_in(number) }
+  claim every method except [forget_one_block_before] {
+    @first_position() == (old self).first_position()
+  }
 
 pub fn Holds.new() -> Holds {
-  claim result.floor() == 0 and every at: Int, kind: Kind { result.count(at, kind) == 0 }
+  claim result.first_position() == 0 and every at: Int, kind: Kind { result.count(at, kind) == 0 }
 
-  Holds { first: 0, blocks: Deque(), ordinary: BitTree.new() }
+  Holds { first_block: 0, blocks: Deque(), ordinary_blocks: BitTree.new() }
 }
 
 pub fn Holds.has(self, position: Position, kind: Kind) -> Bool {
   claim result == (@count(position, kind) > 0)
 
-  block = @blocks.get(position / block_size - @first) else return false
+  block = @blocks.get(position / block_size - @first_block) else return false
   block[position % block_size].of(kind) > 0
 }
 
-pub fn Holds.first_ordinary(self) -> Int? {
-  claim if result is some(first) { @count(first, :ordinary) > 0 }
+pub fn Holds.earliest_ordinary(self) -> Int? {
+  claim if result is some(earliest) { @count(earliest, :ordinary) > 0 }
   claim every at: Int {
-    if @count(at, :ordinary) > 0 { result is some(first) and first <= at }
+    if @count(at, :ordinary) > 0 { result is some(earliest) and earliest <= at }
   }
 
-  number = try @ordinary.least()
-  number * block_size + try first_ordinary_in(@blocks[number - @first])
+  number = try @ordinary_blocks.least()
+  number * block_size + try earliest_ordinary_in(@blocks[number - @first_block])
 }
 
 pub inline fn Holds.add(edit self, position: Position, kind: Kind) {
-  proved require position >= @floor()
+  proved require position >= @first_position()
   claim every at: Int, of: Kind {
     @count(at, of) == (old self).count(at, of) + Int(at == position and of == kind)
   }
 
   number = position / block_size
-  if number - @first >= @blocks.size { @extend_to(number) }
-  edit counts = @blocks[number - @first][position % block_size]
-  if kind is :ordinary and counts.ordinary == 0 { @ordinary.add(number, floor: @first) }
+  if number - @first_block >= @blocks.size { @extend_to(number) }
+  edit counts = @blocks[number - @first_block][position % block_size]
+  if kind is :ordinary and counts.ordinary_count == 0 {
+    @ordinary_blocks.add(number, floor: @first_block)
+  }
+
   counts.of(kind) += 1
 }
 
@@ -84,11 +89,11 @@ pub inline fn Holds.remove(edit self, position: Position, kind: Kind) -> Bool {
   }
 
   number = position / block_size
-  edit block = @blocks[number - @first]
+  edit block = @blocks[number - @first_block]
   block[position % block_size].of(kind) -= 1
   counts = block[position % block_size]
-  if kind is :ordinary and counts.ordinary == 0 and first_ordinary_in(block) is none {
-    @ordinary.remove(number)
+  if kind is :ordinary and counts.ordinary_count == 0 and earliest_ordinary_in(block) is none {
+    @ordinary_blocks.remove(number)
   }
 
   counts.is_zero()
@@ -96,11 +101,11 @@ pub inline fn Holds.remove(edit self, position: Position, kind: Kind) -> Bool {
 
 // Returns whether that was the last hold on `from`.
 pub inline fn Holds.move(edit self, from: Position, to: Position, kind: Kind) -> Bool {
-  proved require @count(from, kind) > 0 and to >= @floor()
+  proved require @count(from, kind) > 0 and to >= @first_position()
   claim result == not @is_held_at(from) and @has_moved(old self, from, to, kind)
 
   if from / block_size != to / block_size { return @move_to_other_block(from, to, kind) }
-  edit block = @blocks[from / block_size - @first]
+  edit block = @blocks[from / block_size - @first_block]
   block[from % block_size].of(kind) -= 1
   block[to % block_size].of(kind) += 1
   block[from % block_size].is_zero()
@@ -108,7 +113,7 @@ pub inline fn Holds.move(edit self, from: Position, to: Position, kind: Kind) ->
 
 // Moves all of a position's lossy holds on to the next.
 pub fn Holds.move_lossy_on(edit self, position: Position) {
-  proved require position >= @floor()
+  proved require position >= @first_position()
   spec moved = (old self).count(position, :lossy)
 
   claim every at: Int { @count(at, :ordinary) == (old self).count(at, :ordinary) }
@@ -119,23 +124,26 @@ pub fn Holds.move_lossy_on(edit self, position: Position) {
   }
 
   next = position + 1
-  if next / block_size - @first >= @blocks.size { @extend_to(next / block_size) }
-  count = replace(edit @blocks[position / block_size - @first][position % block_size].lossy, 0)
-  @blocks[next / block_size - @first][next % block_size].lossy += count
+  if next / block_size - @first_block >= @blocks.size { @extend_to(next / block_size) }
+  count = replace(
+    edit @blocks[position / block_size - @first_block][position % block_size].lossy_count,
+    0,
+  )
+  @blocks[next / block_size - @first_block][next % block_size].lossy_count += count
 }
 
 // Drops the first block if it ends before `position`. No hold can be added there again.
-pub inline fn Holds.forget_before(edit self, position: Position) {
-  proved require @floor() <= position and every at in 0..position { not @is_held_at(at) }
-  claim @floor() <= position and @has_counts_of(old self)
+pub inline fn Holds.forget_one_block_before(edit self, position: Position) {
+  proved require @first_position() <= position and every at in 0..position { not @is_held_at(at) }
+  claim @first_position() <= position and @has_counts_of(old self)
 
-  if position / block_size > @first {
-    prove not @has_ordinary_in(@first) by {
-      prove every at in 0..block_size { @count(@floor() + at, :ordinary) == 0 }
+  if position / block_size > @first_block {
+    prove not @has_ordinary_in(@first_block) by {
+      prove every at in 0..block_size { @count(@first_position() + at, :ordinary) == 0 }
     }
 
     @blocks.pop_front()
-    @first += 1
+    @first_block += 1
   }
 }
 
@@ -153,11 +161,11 @@ pub fn Holds.shrink(edit self, span: Size) {
 
   @span = span
   @blocks.shrink_to_fit()
-  @ordinary.shrink(floor: @first)
+  @ordinary_blocks.shrink(floor: @first_block)
 }
 
 fn Holds.move_to_other_block(edit self, from: Position, to: Position, kind: Kind) -> Bool {
-  proved require @count(from, kind) > 0 and to >= @floor()
+  proved require @count(from, kind) > 0 and to >= @first_position()
   claim result == not @is_held_at(from) and @has_moved(old self, from, to, kind)
 
   @add(to, kind)
@@ -165,9 +173,9 @@ fn Holds.move_to_other_block(edit self, from: Position, to: Position, kind: Kind
 }
 
 fn Holds.extend_to(edit self, number: Int) {
-  claim @has_counts_of(old self) and number - @first < @blocks.size
+  claim @has_counts_of(old self) and number - @first_block < @blocks.size
 
-  for _ in @blocks.size..number - @first + 1 { @blocks.push_back([Counts {}; block_size]) }
+  for _ in @blocks.size..number - @first_block + 1 { @blocks.push_back([Counts {}; block_size]) }
   @reserve()
 }
 
@@ -178,26 +186,26 @@ fn Holds.reserve(edit self) {
 
   count = min(@blocks.size + 1, @span / block_size + 2)
   @blocks.reserve(count - @blocks.size)
-  @ordinary.reserve(count)
+  @ordinary_blocks.reserve(count)
 }
 
-fn first_ordinary_in(block: Block) -> Int? {
+fn earliest_ordinary_in(block: Block) -> Int? {
   claim (result is not none) == has_ordinary(block)
-  claim if result is some(first) {
-    0 <= first < block_size
-      and block[first].ordinary > 0
-      and every at in 0..first { block[at].ordinary == 0 }
+  claim if result is some(earliest) {
+    0 <= earliest < block_size
+      and block[earliest].ordinary_count > 0
+      and every at in 0..earliest { block[at].ordinary_count == 0 }
   }
 
-  block.find_where(counts => counts.ordinary > 0)
+  block.find_where(counts => counts.ordinary_count > 0)
 }
 
 pub spec fn Holds.count(self, position: Int, kind: Kind) -> Int {
   opaque
-  index = position / block_size - @first
+  index = position / block_size - @first_block
   if position < 0 or not (0 <= index < @blocks.size) { return 0 }
   counts = @blocks.items()[index][position % block_size]
-  if kind is :lossy { Int(counts.lossy) } else { Int(counts.ordinary) }
+  if kind is :lossy { Int(counts.lossy_count) } else { Int(counts.ordinary_count) }
 }
 
 pub spec fn Holds.is_held_at(self, position: Int) -> Bool {
@@ -205,7 +213,7 @@ pub spec fn Holds.is_held_at(self, position: Int) -> Bool {
 }
 
 // The first position that hasn't been forgotten.
-pub spec fn Holds.floor(self) -> Int { @first * block_size }
+pub spec fn Holds.first_position(self) -> Int { @first_block * block_size }
 
 pub spec fn Holds.has_counts_of(self, before: Holds) -> Bool {
   every at: Int, kind: Kind { @count(at, kind) == before.count(at, kind) }
@@ -220,9 +228,9 @@ pub spec fn Holds.has_moved(self, before: Holds, from: Int, to: Int, kind: Kind)
 }
 
 spec fn Holds.has_ordinary_in(self, number: Int) -> Bool {
-  0 <= number - @first < @blocks.size and has_ordinary(@blocks.items()[number - @first])
+  0 <= number - @first_block < @blocks.size and has_ordinary(@blocks.items()[number - @first_block])
 }
 
 spec fn has_ordinary(block: Block) -> Bool {
-  any at in 0..block_size { block[at].ordinary > 0 }
+  any at in 0..block_size { block[at].ordinary_count > 0 }
 }

@@ -30,14 +30,14 @@ test "holds are counted and found as in a plain list of them" (steps: List<Step>
       }
       :forget => {
         end = list.map(hold => hold.position).min() else start + 100
-        for position in start..=end { holds.forget_before(position) }
+        for position in start..=end { holds.forget_one_block_before(position) }
         start = end
         holds.shrink(span: 0)
       }
     }
 
     expect list.all(hold => holds.has(hold.position, hold.kind))
-    expect holds.first_ordinary()
+    expect holds.earliest_ordinary()
       == list.filter(hold => hold.kind is :ordinary).map(hold => hold.position).min()
   }
 }
