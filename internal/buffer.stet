@@ -8,7 +8,7 @@
 //
 // The methods that most reads or marks use are `inline`, which saves about 15% in bench/main.stet.
 
-import ./holds { Holds, Kind, Position }
+import ./holds { Holds, Kind, Position, block_size }
 
 // A buffer that has never been larger than this keeps its spare capacity, to save reallocating it.
 const small_size = 4096
@@ -40,7 +40,7 @@ pub fn Buffer.new() -> Buffer<Item> {
   claim every at: Int { result.holds.count(at, :lossy) == 0 }
 
   var holds = Holds.new()
-  holds.add(0, :ordinary)
+  holds.add(0, :ordinary, peak_size: 0)
   Buffer { start: 0, items: Deque(), holds }
 }
 
@@ -83,7 +83,9 @@ pub inline fn Buffer.push(edit self, take item: Item) {
   @items.push_back(item)
   if @items.size > @peak_size {
     @peak_size = @items.size
-    @holds.widen_to(@items.size)
+
+    // Each block's worth of items lets the holds straddle one more block.
+    if @peak_size % block_size == 0 { @holds.allocate(@start, @peak_size) }
   }
 }
 
@@ -94,7 +96,7 @@ pub fn Buffer.hold(edit self, position: Int, kind: Kind) {
     @holds.count(at, of) == (old self).holds.count(at, of) + Int(at == position and of == kind)
   }
 
-  @holds.add(position, kind)
+  @holds.add(position, kind, @peak_size)
 }
 
 // Removes a hold, and drops the items that only it could reach.
@@ -114,7 +116,7 @@ pub inline fn Buffer.move_hold(edit self, from: Int, to: Int, kind: Kind) {
   claim @keeps_items_of(old self) and @is_trimmed()
   claim @holds.has_moved(old @holds, from, to, kind)
 
-  if @holds.move(from, to, kind) and from == @start { @trim() }
+  if @holds.move(from, to, kind, @peak_size) and from == @start { @trim() }
 }
 
 // Moves a hold past the item at its position, and returns that item. The last hold to pass an item
@@ -125,7 +127,7 @@ pub inline fn Buffer.pass(edit self, position: Int, kind: Kind) -> Item {
   claim @keeps_items_of(old self) and @is_trimmed()
   claim @holds.has_moved(old @holds, position, position + 1, kind)
 
-  is_last = @holds.move(position, position + 1, kind) and position == @start
+  is_last = @holds.move(position, position + 1, kind, @peak_size) and position == @start
   if is_last { @pop_first() } else { @items[position - @start] }
 }
 
@@ -155,7 +157,7 @@ pub fn Buffer.drop_oldest(edit self) {
   proved require @is_trimmed() and @size() > 0 and @holds.count(@start, :ordinary) == 0
   claim @has_dropped_one_of(old self) and @is_trimmed()
 
-  @holds.move_lossy_on(@start)
+  @holds.move_lossy_on(@start, @peak_size)
   _ = @pop_first()
 }
 
@@ -191,7 +193,7 @@ inline fn Buffer.pop_first(edit self) -> Item {
 // item that this moves has been paid for by three that were dropped.
 fn shrink<Item>(edit items: Deque<Item>, edit holds: Holds) {
   items.shrink_to_fit()
-  holds.shrink(span: items.size)
+  holds.shrink()
 }
 
 // The same as `end`, but exact.

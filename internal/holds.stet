@@ -4,11 +4,13 @@
 // each position, they're divided into blocks, and a tree of bits says which blocks have one.
 //
 // Most moves stay inside a block, and so needn't touch the tree.
+//
+// A call that may need a new block takes the buffer's `peak_size`, to pass on to `allocate`.
 
 import ./bit_tree { BitTree }
 
 // The positions in a block. Tracking each by itself would double the time of a read.
-const block_size = 32
+pub const block_size = 32
 
 pub type Position = Int where it >= 0
 
@@ -33,8 +35,6 @@ pub type Holds {
   blocks: Deque<Block>,
   // The numbers of the blocks that have an ordinary hold.
   ordinary_blocks: BitTree,
-  // How far apart two holds can be, which only decides how much room is reserved.
-  span: Size = 0,
 }
   claim every number: Int { @ordinary_blocks.has(number) == @has_ordinary_in(number) }
   claim every method except [forget_one_block_before] {
@@ -64,14 +64,14 @@ pub fn Holds.earliest_ordinary(self) -> Int? {
   number * block_size + try earliest_ordinary_in(@blocks[number - @first_block])
 }
 
-pub inline fn Holds.add(edit self, position: Position, kind: Kind) {
+pub inline fn Holds.add(edit self, position: Position, kind: Kind, peak_size: Size) {
   proved require position >= @first_position()
   claim every at: Int, of: Kind {
     @count(at, of) == (old self).count(at, of) + Int(at == position and of == kind)
   }
 
   number = position / block_size
-  if number - @first_block >= @blocks.size { @extend_to(number) }
+  if number - @first_block >= @blocks.size { @allocate(position, peak_size) }
   edit counts = @blocks[number - @first_block][position % block_size]
   if kind is :ordinary and counts.ordinary_count == 0 {
     @ordinary_blocks.add(number, floor: @first_block)
@@ -100,11 +100,17 @@ pub inline fn Holds.remove(edit self, position: Position, kind: Kind) -> Bool {
 }
 
 // Returns whether that was the last hold on `from`.
-pub inline fn Holds.move(edit self, from: Position, to: Position, kind: Kind) -> Bool {
+pub inline fn Holds.move(
+  edit self,
+  from: Position,
+  to: Position,
+  kind: Kind,
+  peak_size: Size,
+) -> Bool {
   proved require @count(from, kind) > 0 and to >= @first_position()
   claim result == not @is_held_at(from) and @has_moved(old self, from, to, kind)
 
-  if from / block_size != to / block_size { return @move_to_other_block(from, to, kind) }
+  if from / block_size != to / block_size { return @move_to_other_block(from, to, kind, peak_size) }
   edit block = @blocks[from / block_size - @first_block]
   block[from % block_size].of(kind) -= 1
   block[to % block_size].of(kind) += 1
@@ -112,7 +118,7 @@ pub inline fn Holds.move(edit self, from: Position, to: Position, kind: Kind) ->
 }
 
 // Moves all of a position's lossy holds on to the next.
-pub fn Holds.move_lossy_on(edit self, position: Position) {
+pub fn Holds.move_lossy_on(edit self, position: Position, peak_size: Size) {
   proved require position >= @first_position()
   spec moved = (old self).count(position, :lossy)
 
@@ -124,7 +130,7 @@ pub fn Holds.move_lossy_on(edit self, position: Position) {
   }
 
   next = position + 1
-  if next / block_size - @first_block >= @blocks.size { @extend_to(next / block_size) }
+  if next / block_size - @first_block >= @blocks.size { @allocate(next, peak_size) }
   count = replace(
     edit @blocks[position / block_size - @first_block][position % block_size].lossy_count,
     0,
@@ -147,46 +153,44 @@ pub inline fn Holds.forget_one_block_before(edit self, position: Position) {
   }
 }
 
-// Says that two holds can now be `span` apart, which is one more than before.
-pub inline fn Holds.widen_to(edit self, span: Size) {
-  claim @has_counts_of(old self)
+// Adds blocks as far as `position`, and reserves what the same holds could need as they move on.
+//
+// Holds that keep their distance can come to straddle one more block than they do now. But no two
+// are over `peak_size` apart, so they never straddle more than `most` blocks. Reserving the lesser
+// of those, whenever either one grows, is why a steady stream allocates nothing later.
+pub fn Holds.allocate(edit self, position: Position, peak_size: Size) {
+  claim @has_counts_of(old self) and position / block_size - @first_block < @blocks.size
 
-  @span = span
-  if span % block_size == 0 { @reserve() }
+  for _ in @blocks.size..position / block_size - @first_block + 1 {
+    @blocks.push_back([Counts {}; block_size])
+  }
+
+  most = peak_size / block_size + 2
+  capacity = min(@blocks.size + 1, most)
+  @blocks.reserve(capacity - @blocks.size)
+  @ordinary_blocks.reserve(capacity)
 }
 
-// Frees the room that isn't in use, now that holds can only be `span` apart.
-pub fn Holds.shrink(edit self, span: Size) {
+// Frees the room that isn't in use.
+pub fn Holds.shrink(edit self) {
   claim @has_counts_of(old self)
 
-  @span = span
   @blocks.shrink_to_fit()
   @ordinary_blocks.shrink(floor: @first_block)
 }
 
-fn Holds.move_to_other_block(edit self, from: Position, to: Position, kind: Kind) -> Bool {
+fn Holds.move_to_other_block(
+  edit self,
+  from: Position,
+  to: Position,
+  kind: Kind,
+  peak_size: Size,
+) -> Bool {
   proved require @count(from, kind) > 0 and to >= @first_position()
   claim result == not @is_held_at(from) and @has_moved(old self, from, to, kind)
 
-  @add(to, kind)
+  @add(to, kind, peak_size)
   @remove(from, kind)
-}
-
-fn Holds.extend_to(edit self, number: Int) {
-  claim @has_counts_of(old self) and number - @first_block < @blocks.size
-
-  for _ in @blocks.size..number - @first_block + 1 { @blocks.push_back([Counts {}; block_size]) }
-  @reserve()
-}
-
-// Holds that keep their distance can straddle one more block as they move on. Its room is made now,
-// so that nothing is allocated once the buffer has stopped growing.
-fn Holds.reserve(edit self) {
-  claim @has_counts_of(old self) and @blocks.size == old @blocks.size
-
-  count = min(@blocks.size + 1, @span / block_size + 2)
-  @blocks.reserve(count - @blocks.size)
-  @ordinary_blocks.reserve(count)
 }
 
 fn earliest_ordinary_in(block: Block) -> Int? {
