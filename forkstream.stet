@@ -15,10 +15,10 @@ pub module
 // No call hangs, unless its `fetch` does.
 must terminate
 
-import idmap { Id, IdMap }
+import idmap { Id }
 import ./internal/buffer as buffers { Buffer }
+import ./internal/handle_table { Entry, HandleTable }
 import ./internal/holds { Kind }
-import ./internal/subset { Subset }
 
 // How many items to look past.
 pub type Distance = Int where it >= 0
@@ -48,9 +48,6 @@ type Handle { stream_id: Int, id: Id<Entry>, serial: Int }
 
 Handle is Equal
 
-// What a stream keeps for a live handle.
-type Entry { position: Int, serial: Int, kind: Kind, is_mark: Bool = false }
-
 // Why a call was refused. A call that's refused changes nothing. But a `fetch` that reads another
 // stream can fail with one of these too, which is passed on like any failed fetch.
 pub type Refusal = released | wrong_stream | full | behind
@@ -74,21 +71,16 @@ pub unique type Stream<Source: Any, Item: Copy> {
   // Whether `fetch` has returned none. Readers may still have buffered items to read.
   pub readonly is_exhausted: Bool,
   buffer: Buffer<Item>,
-  // Each live handle has an entry, and a hold on its position in the buffer. A reader that's behind
-  // has its hold on the buffer's first item instead, so that a drop needn't visit any entry.
-  entries: IdMap<Entry>,
-  // Which of `entries.values` are ordinary, so that `blockers` needn't visit the rest.
-  ordinary: Subset,
-  next_serial: Int,
+  // Each live handle has an entry here, and a hold in the buffer at `Entry.hold_position`.
+  handles: HandleTable,
 }
   claim every at: Int {
-    @buffer.holds.count(at, :ordinary) == ordinary_count(@entries, at)
+    @buffer.holds.count(at, :ordinary) == @handles.ordinary_count(at)
   }
   claim every at: Int {
-    @buffer.holds.count(at, :lossy) == lossy_count(@entries, @buffer.start, at)
+    @buffer.holds.count(at, :lossy) == @handles.lossy_count(@buffer.start, at)
   }
   claim @buffer.is_trimmed()
-  claim every entry in @entries.values { entry.serial < @next_serial }
 
   // A stream keeps the id that its user chose.
   claim every method { @id == old @id }
@@ -107,7 +99,7 @@ pub unique type Stream<Source: Any, Item: Copy> {
   claim every method except [drop_oldest] {
     @buffer.start == old @buffer.start
       or @limit() == @buffered()
-      or not has_behind(@entries, @buffer.start)
+      or not @handles.has_behind(@buffer.start)
   }
 
   // A released handle is refused for ever.
@@ -139,21 +131,9 @@ pub fn Stream.new(take source: Source, id: Int) -> (Stream<Source, Item>, Reader
   claim result.0.buffer.exact_end() == 0 and not result.0.is_exhausted
   claim result.0.id == id and result.0.limit() is none
 
-  var entries = IdMap<Entry>.new()
-  entry_id = entries.add(Entry { position: 0, serial: 0, kind: :ordinary })
-  var ordinary = Subset.new()
-  ordinary.push(is_member: true)
-  handle = Handle { stream_id: id, id: entry_id, serial: 0 }
-  stream = Stream<Source, Item> {
-    id,
-    source,
-    is_exhausted: false,
-    buffer: Buffer.new(),
-    entries,
-    ordinary,
-    next_serial: 1,
-  }
-
+  var handles = HandleTable.new()
+  handle = Handle { stream_id: id, id: handles.add(0, :ordinary, is_mark: false), serial: 0 }
+  stream = Stream<Source, Item> { id, source, is_exhausted: false, buffer: Buffer.new(), handles }
   (stream, Reader { handle })
 }
 
@@ -178,10 +158,10 @@ pub fn Stream.next<Source: Any, Item: Copy, E>(
   Entry { position, kind, .. } = @entry_unless_behind(reader.handle)
   if @lacks_room(position, 0) { fail Refusal.full }
   if not @fill(position, 0, fetch) { return none }
-  move_entry(edit @entries, reader.handle.id, position + 1)
+  @handles.move(reader.handle.id, position + 1)
   spec start = @buffer.start
   item = @buffer.pass(position, kind)
-  proof trim_moves_no_hold(@entries, start, @buffer.start)
+  proof handle_table.trim_moves_no_hold(@handles, start, @buffer.start)
   item
 }
 
@@ -216,10 +196,10 @@ pub fn Stream.next_batch<Source: Any, Item: Copy, E>(
   // passed.
   if @lacks_room(position, count - 1) { fail Refusal.full }
   size = if @fill(position, count - 1, fetch) { count } else { @buffer.end() - position }
-  move_entry(edit @entries, reader.handle.id, position + size)
+  @handles.move(reader.handle.id, position + size)
   spec start = @buffer.start
   items = @buffer.pass_batch(position, size, kind)
-  proof trim_moves_no_hold(@entries, start, @buffer.start)
+  proof handle_table.trim_moves_no_hold(@handles, start, @buffer.start)
   items
 }
 
@@ -236,7 +216,7 @@ pub fn Stream.peek<Source: Any, Item: Copy, E>(
 
   claim if refusal is not none { fails Refusal and identical(self, old self) }
   claim if fails Refusal(reason) { reason == refusal }
-  claim identical(@entries, old @entries)
+  claim identical(@handles, old @handles)
 
   position = @entry_unless_behind(reader.handle).position
   if @lacks_room(position, distance) { fail Refusal.full }
@@ -290,7 +270,7 @@ pub fn Stream.catch_up(edit self, reader: Reader<Source, Item>) -> Int fails Ref
 
   position = @position(reader)
   if position >= @buffer.start { return 0 }
-  move_entry(edit @entries, reader.handle.id, @buffer.start)
+  @handles.move(reader.handle.id, @buffer.start)
   @buffer.start - position
 }
 
@@ -328,11 +308,11 @@ pub fn Stream.rewind(edit self, reader: Reader<Source, Item>, mark: Mark<Source,
   claim if succeeds { @place(reader.handle) == (old self).place(mark.handle) }
   claim @others_are_as_in(old self, reader.handle) and @live_count() == (old self).live_count()
 
-  Entry { position, kind, .. } = @entry_of(reader.handle)
+  entry = @entry_of(reader.handle)
   target = @entry_unless_behind(mark.handle).position
-  move_entry(edit @entries, reader.handle.id, target)
-  @buffer.move_hold(max(position, @buffer.start), target, kind)
-  proof trim_moves_no_hold(@entries, old @buffer.start, @buffer.start)
+  @handles.move(reader.handle.id, target)
+  @buffer.move_hold(entry.hold_position(@buffer.start), target, entry.kind)
+  proof handle_table.trim_moves_no_hold(@handles, old @buffer.start, @buffer.start)
 }
 
 // Returns a new reader at a mark.
@@ -364,7 +344,7 @@ pub fn Stream.set_limit(edit self, limit: Limit?) fails Refusal {
   claim fails == (limit is some(most) and (old self).would_exceed(most, (old self).pulled()))
   claim if fails Refusal(reason) { reason == :full }
   claim if fails { identical(self, old self) } else { @limit() == limit }
-  claim identical(@entries, old @entries)
+  claim identical(@handles, old @handles)
 
   if limit is some(most) {
     if @has_ordinary_before(@buffer.end() - most) { fail Refusal.full }
@@ -388,8 +368,8 @@ pub fn Stream.limit(self) -> Limit? { @buffer.limit }
 // that they were made. A full stream has no more room until they have all moved on or been
 // released. This is the only call that looks at every ordinary handle.
 pub fn Stream.blockers(self) -> List<Blocker<Source, Item>> {
-  earliest_ids(@entries, @ordinary).map(id => {
-    entry = @entries.at(id)
+  @handles.earliest_ordinary_ids().map(id => {
+    entry = @handles.entries.at(id)
     handle = Handle { stream_id: @id, id, serial: entry.serial }
     if entry.is_mark {
       Blocker<Source, Item>.mark(Mark { handle })
@@ -425,13 +405,13 @@ pub fn Stream.pulled_count(self) -> Int {
 // Returns how many items the stream is holding.
 pub fn Stream.buffered_count(self) -> Size {
   // They're all the pulled items that an ordinary handle can reach, and none that no handle can.
-  claim every entry in @entries.values {
+  claim every entry in @handles.entries.values {
     entry.position <= @pulled() and (entry.kind is :lossy or @pulled() - result <= entry.position)
   } by {
-    proof entry_is_counted(@entries, @buffer.start, entry)
+    proof handle_table.entry_is_counted(@handles, @buffer.start, entry)
   }
 
-  claim result == 0 or @entries.values.any(entry => entry.position <= @pulled() - result)
+  claim result == 0 or @handles.entries.values.any(entry => entry.position <= @pulled() - result)
   claim result == @buffered()
   claim if @limit() is some(limit) { result <= limit }
 
@@ -442,7 +422,7 @@ pub fn Stream.buffered_count(self) -> Size {
 pub fn Stream.handle_count(self) -> Size {
   claim result == @live_count()
 
-  @entries.size()
+  @handles.entries.size()
 }
 
 // Ends the stream. Returns its source, and the items that were pulled and are still buffered.
@@ -465,15 +445,15 @@ fn Stream.entry_of(self, handle: Handle) -> Entry {
 
   claim if @is_behind(handle) { @kind(handle) == :lossy }
   claim if succeeds {
-    @buffer.holds.count(max(result.position, @buffer.start), result.kind) > 0
+    @buffer.holds.count(result.hold_position(@buffer.start), result.kind) > 0
   }
 
   claim if fails Refusal(reason) { reason == @refusal(handle) }
 
   if handle.stream_id != @id { fail Refusal.wrong_stream }
-  entry = @entries.get(handle.id) else fail Refusal.released
+  entry = @handles.entries.get(handle.id) else fail Refusal.released
   if entry.serial != handle.serial { fail Refusal.released }
-  proof entry_is_counted(@entries, @buffer.start, entry)
+  proof handle_table.entry_is_counted(@handles, @buffer.start, entry)
   entry
 }
 
@@ -489,10 +469,8 @@ fn Stream.open(edit self, position: Int, kind: Kind, is_mark: Bool = false) -> H
   proved require @buffer.holds.is_held_at(position)
 
   @buffer.hold(position, kind)
-  @ordinary.push(is_member: kind is :ordinary)
-  serial = @next_serial
-  @next_serial += 1
-  Handle { stream_id: @id, id: @entries.add(Entry { position, serial, kind, is_mark }), serial }
+  serial = @handles.next_serial
+  Handle { stream_id: @id, id: @handles.add(position, kind, is_mark), serial }
 }
 
 fn Stream.close(edit self, handle: Handle) {
@@ -500,68 +478,10 @@ fn Stream.close(edit self, handle: Handle) {
   claim if fails Refusal(reason) { reason == (old self).refusal(handle) }
   claim if fails { identical(self, old self) } else { @closed(old self, handle) }
 
-  Entry { position, kind, .. } = @entry_of(handle)
-  @ordinary.swap_remove(@entries.position_of(handle.id))
-  _ = remove_entry(edit @entries, handle.id)
-  @buffer.release(max(position, @buffer.start), kind)
-  proof trim_moves_no_hold(@entries, old @buffer.start, @buffer.start)
-}
-
-// These are apart from Stream so that they're proved once, and not again for each user's types.
-fn move_entry(edit entries: IdMap<Entry>, id: Id<Entry>, position: Int) {
-  spec before = old entries
-
-  proved require before.has(id)
-  spec from = before.at(id)
-  spec to = Entry { ..from, position }
-
-  claim entries.get(id) == to and entries.size() == before.size()
-  claim every other: Id<Entry> { other == id or entries.get(other) == before.get(other) }
-  claim every entry in entries.values { entry == to or before.values.has(entry) }
-  claim every at: Int {
-    ordinary_count(entries, at)
-      == ordinary_count(before, at) - Int(is_ordinary_at(from, at)) + Int(is_ordinary_at(to, at))
-  }
-
-  claim every start: Int, at: Int {
-    lossy_count(entries, start, at)
-      == lossy_count(before, start, at)
-        - Int(is_lossy_at(from, start, at))
-        + Int(is_lossy_at(to, start, at))
-  }
-
-  entries.at(id).position = position
-}
-
-fn remove_entry(edit entries: IdMap<Entry>, id: Id<Entry>) -> Entry {
-  spec before = old entries
-
-  proved require before.has(id)
-  claim before.get(id) == result and not entries.has(id)
-  claim entries.size() == before.size() - 1
-  claim every other: Id<Entry> { other == id or entries.get(other) == before.get(other) }
-  claim every at: Int {
-    ordinary_count(entries, at) == ordinary_count(before, at) - Int(is_ordinary_at(result, at))
-  }
-
-  claim every start: Int, at: Int {
-    lossy_count(entries, start, at)
-      == lossy_count(before, start, at) - Int(is_lossy_at(result, start, at))
-  }
-
-  entry = entries.remove(id) else panic("the caller has checked the handle")
-  spec index = before.position_of(id)
-  prove entries.values == swap_removed(before.values, index) and entry == before.values[index]
-
-  entry
-}
-
-fn earliest_ids(entries: IdMap<Entry>, among: Subset) -> List<Id<Entry>> {
-  var ids = among.indexes().map(index => entries.id_at(index))
-  earliest = ids.map(id => entries.at(id).position).min()
-  ids.retain(id => entries.at(id).position == earliest)
-  ids.sort_by(id => entries.at(id).serial)
-  ids
+  entry = @entry_of(handle)
+  @handles.remove(handle.id)
+  @buffer.release(entry.hold_position(@buffer.start), entry.kind)
+  proof handle_table.trim_moves_no_hold(@handles, old @buffer.start, @buffer.start)
 }
 
 // Whether the limit rules out looking `distance` past `position`. An exhausted source has nothing
@@ -581,20 +501,20 @@ fn Stream.lacks_room(self, position: Int, distance: Distance) -> Bool {
 
 fn Stream.has_ordinary_before(self, position: Int) -> Bool {
   proved require position <= @pulled()
-  claim result == is_ordinary_before(@entries, position)
+  claim result == @handles.is_ordinary_before(position)
   claim result == not @buffer.can_drop_to(position)
 
-  proof ordinary_before_is_counted(@entries, position)
+  proof handle_table.ordinary_before_is_counted(@handles, position)
   @buffer.has_ordinary_hold_before(position)
 }
 
 // Drops the oldest item, which leaves behind any lossy readers that were at it.
 fn Stream.drop_oldest(edit self) {
   proved require @buffered() > 0 and @buffer.holds.count(@buffer.start, :ordinary) == 0
-  claim identical(@entries, old @entries) and @next_serial == old @next_serial
+  claim identical(@handles, old @handles)
   claim @buffer.has_dropped_one_of(old @buffer)
 
-  proof drop_moves_holds_on(@entries, @buffer.start)
+  proof handle_table.drop_moves_holds_on(@handles, @buffer.start)
   @buffer.drop_oldest()
 }
 
@@ -610,7 +530,7 @@ internal fn Stream.fill<Source: Any, Item: Copy, E>(
 
   proved require @buffer.holds.is_held_at(position)
   proved require @is_exhausted or @buffer.has_room(position, distance)
-  claim identical(@entries, old @entries) and @next_serial == old @next_serial
+  claim identical(@handles, old @handles)
   claim old @buffer.start <= @buffer.start <= position
   claim @buffer.start == old @buffer.start or @limit() == @buffered()
   claim if succeeds and result { wanted < @pulled() } else { @pulled() <= wanted }
@@ -644,94 +564,14 @@ internal fn Stream.fill<Source: Any, Item: Copy, E>(
 
 // The claims above are written in these terms.
 
-spec fn is_ordinary_at(entry: Entry, at: Int) -> Bool {
-  entry.kind is :ordinary and entry.position == at
-}
-
-// Whether a lossy reader has its hold at `at`, in a buffer whose first item is at `start`.
-spec fn is_lossy_at(entry: Entry, start: Int, at: Int) -> Bool {
-  entry.kind is :lossy and max(entry.position, start) == at
-}
-
-spec fn ordinary_count(entries: IdMap<Entry>, at: Int) -> Int {
-  opaque
-  entries.values.count(entry => is_ordinary_at(entry, at))
-}
-
-spec fn lossy_count(entries: IdMap<Entry>, start: Int, at: Int) -> Int {
-  opaque
-  entries.values.count(entry => is_lossy_at(entry, start, at))
-}
-
-spec fn has_behind(entries: IdMap<Entry>, start: Int) -> Bool {
-  entries.values.any(entry => entry.kind is :lossy and entry.position < start)
-}
-
-spec fn is_ordinary_before(entries: IdMap<Entry>, position: Int) -> Bool {
-  entries.values.any(entry => entry.kind is :ordinary and entry.position < position)
-}
-
-proof fn ordinary_before_is_counted(entries: IdMap<Entry>, position: Int) {
-  claim is_ordinary_before(entries, position)
-    == any at: Int { at < position and ordinary_count(entries, at) > 0 }
-
-  prove every entry in entries.values {
-    entry.kind is :lossy or ordinary_count(entries, entry.position) > 0
-  }
-}
-
-// Items that nobody holds can go without any lossy reader's hold moving.
-proof fn trim_moves_no_hold(entries: IdMap<Entry>, start: Int, new_start: Int) {
-  require start <= new_start
-  require every at in start..new_start { lossy_count(entries, start, at) == 0 }
-  claim new_start == start or not has_behind(entries, new_start)
-  claim every at: Int {
-    lossy_count(entries, new_start, at) == lossy_count(entries, start, at)
-  }
-
-  prove every entry in entries.values {
-    entry.kind is :ordinary or max(entry.position, start) >= new_start
-  } by {
-    entry_is_counted(entries, start, entry)
-  }
-}
-
-proof fn drop_moves_holds_on(entries: IdMap<Entry>, start: Int) {
-  claim every at: Int {
-    lossy_count(entries, start + 1, at)
-      == if at <= start {
-        0
-      } else {
-        lossy_count(entries, start, at)
-          + if at == start + 1 { lossy_count(entries, start, start) } else { 0 }
-      }
-  }
-}
-
-// What's left of an IdMap's values after a removal, which moves the last one into the gap.
-spec fn swap_removed(values: [Entry], index: Int) -> [Entry] {
-  require 0 <= index < values.size
-
-  values.with_item_at(index, values[values.size - 1])[..values.size - 1]
-}
-
-proof fn entry_is_counted(entries: IdMap<Entry>, start: Int, entry: Entry) {
-  claim if entries.values.has(entry) {
-    match entry.kind {
-      :ordinary => ordinary_count(entries, entry.position) > 0
-      :lossy => lossy_count(entries, start, max(entry.position, start)) > 0
-    }
-  }
-}
-
 // A handle's position, or none if the stream should refuse it.
 spec fn Stream.place(self, handle: Handle) -> Int? {
-  entry = try @entries.get(handle.id)
+  entry = try @handles.entries.get(handle.id)
   if handle.stream_id == @id and handle.serial == entry.serial { entry.position } else { none }
 }
 
 spec fn Stream.kind(self, handle: Handle) -> Kind? {
-  if @place(handle) is none { none } else { @entries.get(handle.id)?.kind }
+  if @place(handle) is none { none } else { @handles.entries.get(handle.id)?.kind }
 }
 
 // Whether the item at a live handle's position has been dropped.
@@ -741,10 +581,10 @@ spec fn Stream.is_behind(self, handle: Handle) -> Bool {
 
 // Whether the stream has already made the handle's serial number, and the handle isn't live.
 spec fn Stream.has_released(self, handle: Handle) -> Bool {
-  handle.stream_id == @id and handle.serial < @next_serial and @place(handle) is none
+  handle.stream_id == @id and handle.serial < @handles.next_serial and @place(handle) is none
 }
 
-spec fn Stream.live_count(self) -> Int { @entries.values.size }
+spec fn Stream.live_count(self) -> Int { @handles.entries.values.size }
 
 // Why the stream should refuse a handle, or none if it shouldn't.
 spec fn Stream.refusal(self, handle: Handle) -> Refusal? {
@@ -779,7 +619,7 @@ spec fn Stream.is_full_for(self, position: Int, distance: Int) -> Bool {
 
 // Whether there are more than `limit` items from some ordinary handle up to `end`.
 spec fn Stream.would_exceed(self, limit: Int, end: Int) -> Bool {
-  is_ordinary_before(@entries, end - limit)
+  @handles.is_ordinary_before(end - limit)
 }
 
 // Whether no handle but this one has been moved, made or released since `before`.
