@@ -12,6 +12,8 @@
 
 pub module
 
+part stream/helpers, stream/specs
+
 // No call hangs, unless its `fetch` does.
 must terminate
 
@@ -436,238 +438,4 @@ pub fn Stream.into_parts(take self) -> (Source, List<Item>) {
 
   Stream { source, buffer, .. } = take self
   (source, buffer.into_list())
-}
-
-fn Stream.entry_of(self, handle: Handle) -> Entry {
-  claim if succeeds {
-    @place(handle) == result.position and @kind(handle) == result.kind
-  }
-
-  claim if @is_behind(handle) { @kind(handle) == :lossy }
-  claim if succeeds {
-    @buffer.holds.count(result.hold_position(@buffer.start), result.kind) > 0
-  }
-
-  claim if fails Refusal(reason) { reason == @refusal(handle) }
-
-  if handle.stream_id != @id { fail Refusal.wrong_stream }
-  entry = @handles.entries.get(handle.id) else fail Refusal.released
-  if entry.serial != handle.serial { fail Refusal.released }
-  proof handle_table.entry_is_counted(@handles, @buffer.start, entry)
-  entry
-}
-
-// A mark of this stream is never behind. But one from a stream with the same id can be taken for a
-// lossy reader that is.
-fn Stream.entry_unless_behind(self, handle: Handle) -> Entry {
-  entry = @entry_of(handle)
-  if entry.position < @buffer.start { fail Refusal.behind }
-  entry
-}
-
-fn Stream.open(edit self, position: Int, kind: Kind, is_mark: Bool = false) -> Handle {
-  proved require @buffer.holds.is_held_at(position)
-
-  @buffer.hold(position, kind)
-  serial = @handles.next_serial
-  Handle { stream_id: @id, id: @handles.add(position, kind, is_mark), serial }
-}
-
-fn Stream.close(edit self, handle: Handle) {
-  claim fails == ((old self).place(handle) is none)
-  claim if fails Refusal(reason) { reason == (old self).refusal(handle) }
-  claim if fails { identical(self, old self) } else { @closed(old self, handle) }
-
-  entry = @entry_of(handle)
-  @handles.remove(handle.id)
-  @buffer.release(entry.hold_position(@buffer.start), entry.kind)
-  proof handle_table.trim_moves_no_hold(@handles, old @buffer.start, @buffer.start)
-}
-
-// Whether the limit rules out looking `distance` past `position`. An exhausted source has nothing
-// more to make room for.
-fn Stream.lacks_room(self, position: Int, distance: Distance) -> Bool {
-  proved require @buffer.holds.is_held_at(position)
-  claim result == @is_full_for(position, distance)
-  claim result or @is_exhausted or @buffer.has_room(position, distance)
-
-  limit = @buffer.limit else return false
-  if @is_exhausted { return false }
-
-  // This is how many items the limit leaves room for before `position`.
-  spare = limit - 1 - distance
-  spare < 0 or @has_ordinary_before(position - spare)
-}
-
-fn Stream.has_ordinary_before(self, position: Int) -> Bool {
-  proved require position <= @pulled()
-  claim result == @handles.is_ordinary_before(position)
-  claim result == not @buffer.can_drop_to(position)
-
-  proof handle_table.ordinary_before_is_counted(@handles, position)
-  @buffer.has_ordinary_hold_before(position)
-}
-
-// Drops the oldest item, which leaves behind any lossy readers that were at it.
-fn Stream.drop_oldest(edit self) {
-  proved require @buffered() > 0 and @buffer.holds.count(@buffer.start, :ordinary) == 0
-  claim identical(@handles, old @handles)
-  claim @buffer.has_dropped_one_of(old @buffer)
-
-  proof handle_table.drop_moves_holds_on(@handles, @buffer.start)
-  @buffer.drop_oldest()
-}
-
-// Pulls items until the one that's `distance` past `position` is in the buffer. Returns false if
-// the source ends first.
-internal fn Stream.fill<Source: Any, Item: Copy, E>(
-  edit self,
-  position: Int,
-  distance: Distance,
-  fetch: fn(edit Source) -> Item? fails E,
-) -> Bool fails E {
-  spec wanted = position + distance
-
-  proved require @buffer.holds.is_held_at(position)
-  proved require @is_exhausted or @buffer.has_room(position, distance)
-  claim identical(@handles, old @handles)
-  claim old @buffer.start <= @buffer.start <= position
-  claim @buffer.start == old @buffer.start or @limit() == @buffered()
-  claim if succeeds and result { wanted < @pulled() } else { @pulled() <= wanted }
-  claim if succeeds and not result { @is_exhausted }
-
-  // The source is left alone unless it's needed, and is then read no further than it has to be.
-  claim if old @is_exhausted or wanted < old @pulled() { identical(self, old self) }
-  claim old @pulled() <= @pulled() <= max(old @pulled(), wanted + 1)
-  claim if @is_exhausted and not old @is_exhausted { @pulled() <= wanted }
-
-  // This counts from `position`, since position + distance could overflow. It's a `for` so that an
-  // importer can see that it ends, without Buffer's claims.
-  for ahead in @buffer.end() - position..=distance {
-    invariant @pulled() == position + ahead and @buffer.holds.is_held_at(position)
-
-    // So if the buffer is at its limit, only lossy readers other than this one hold its first item.
-    invariant @is_exhausted or @buffer.has_room(position, distance)
-
-    if @is_exhausted { return false }
-    item = fetch(edit @source) else {
-      @is_exhausted = true
-      return false
-    }
-
-    if @buffer.limit == @buffer.size() { @drop_oldest() }
-    @buffer.push(item)
-  }
-
-  true
-}
-
-// The claims above are written in these terms.
-
-// A handle's position, or none if the stream should refuse it.
-spec fn Stream.place(self, handle: Handle) -> Int? {
-  entry = try @handles.entries.get(handle.id)
-  if handle.stream_id == @id and handle.serial == entry.serial { entry.position } else { none }
-}
-
-spec fn Stream.kind(self, handle: Handle) -> Kind? {
-  if @place(handle) is none { none } else { @handles.entries.get(handle.id)?.kind }
-}
-
-// Whether the item at a live handle's position has been dropped.
-spec fn Stream.is_behind(self, handle: Handle) -> Bool {
-  @place(handle) is some(position) and position < @buffer.start
-}
-
-// Whether the stream has already made the handle's serial number, and the handle isn't live.
-spec fn Stream.has_released(self, handle: Handle) -> Bool {
-  handle.stream_id == @id and handle.serial < @handles.next_serial and @place(handle) is none
-}
-
-spec fn Stream.live_count(self) -> Int { @handles.entries.values.size }
-
-// Why the stream should refuse a handle, or none if it shouldn't.
-spec fn Stream.refusal(self, handle: Handle) -> Refusal? {
-  if @place(handle) is not none { return none }
-  if handle.stream_id == @id { :released } else { :wrong_stream }
-}
-
-// Why the stream should refuse a call that starts from a handle's place, or none if it shouldn't.
-spec fn Stream.place_refusal(self, handle: Handle) -> Refusal? {
-  if @is_behind(handle) { :behind } else { @refusal(handle) }
-}
-
-// Why the stream should refuse to look `distance` past a reader, or none if it shouldn't.
-internal spec fn Stream.read_refusal(
-  self,
-  reader: Reader<Source, Item>,
-  distance: Int,
-) -> Refusal? {
-  if @place_refusal(reader.handle) is some(reason) { return reason }
-  if @place(reader.handle) is some(at) and @is_full_for(at, distance) { :full } else { none }
-}
-
-// Why the stream should refuse a batch, or none if it shouldn't. An empty one needs no room.
-internal spec fn Stream.batch_refusal(self, reader: Reader<Source, Item>, count: Int) -> Refusal? {
-  if count == 0 { @place_refusal(reader.handle) } else { @read_refusal(reader, count - 1) }
-}
-
-spec fn Stream.is_full_for(self, position: Int, distance: Int) -> Bool {
-  limit = @buffer.limit else return false
-  not @is_exhausted and (distance + 1 > limit or @would_exceed(limit, position + distance + 1))
-}
-
-// Whether there are more than `limit` items from some ordinary handle up to `end`.
-spec fn Stream.would_exceed(self, limit: Int, end: Int) -> Bool {
-  @handles.is_ordinary_before(end - limit)
-}
-
-// Whether no handle but this one has been moved, made or released since `before`.
-spec fn Stream.others_are_as_in(self, before: Stream<Source, Item>, handle: Handle) -> Bool {
-  every other: Handle { other == handle or @place(other) == before.place(other) }
-}
-
-// Whether `handle` was neither live nor released in `before`, and is now of this kind, where
-// `origin` is.
-spec fn Stream.opened(
-  self,
-  before: Stream<Source, Item>,
-  handle: Handle,
-  origin: Handle,
-  kind: Kind,
-) -> Bool {
-  before.place(handle) is none
-    and not before.has_released(handle)
-    and @place(handle) == before.place(origin)
-    and @kind(handle) == kind
-    and @others_are_as_in(before, handle)
-    and @live_count() == before.live_count() + 1
-}
-
-spec fn Stream.closed(self, before: Stream<Source, Item>, handle: Handle) -> Bool {
-  @has_released(handle)
-    and @others_are_as_in(before, handle)
-    and @live_count() == before.live_count() - 1
-}
-
-// These let proved.stet say which stream this is, where a handle is, and what's in the buffer.
-internal spec fn Stream.chosen_id(self) -> Int { @id }
-
-internal spec fn Stream.reader_place(self, reader: Reader<Source, Item>) -> Int? {
-  @place(reader.handle)
-}
-
-internal spec fn Stream.is_lossy(self, reader: Reader<Source, Item>) -> Bool {
-  @kind(reader.handle) == :lossy
-}
-
-internal spec fn Stream.mark_place(self, mark: Mark<Source, Item>) -> Int? { @place(mark.handle) }
-
-internal spec fn Stream.pulled(self) -> Int { @buffer.exact_end() }
-
-internal spec fn Stream.buffered(self) -> Int { @pulled() - @buffer.start }
-
-internal spec fn Stream.holds_only_items_of(self, sequence: [Item]) -> Bool {
-  @pulled() <= sequence.size
-    and every at in @buffer.start..@pulled() { identical(@buffer.item_at(at), some(sequence[at])) }
 }
