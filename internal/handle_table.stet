@@ -105,7 +105,8 @@ spec fn is_ordinary_at(entry: Entry, at: Int) -> Bool {
   entry.kind is :ordinary and entry.position == at
 }
 
-// Whether a lossy reader has its hold at `at`, in a buffer whose first item is at `start`.
+// Whether a lossy reader has its hold at `at`, in a buffer whose first item is at `start`. This is
+// what `Entry.hold_position` is checked against, so it mustn't call that.
 spec fn is_lossy_at(entry: Entry, start: Int, at: Int) -> Bool {
   entry.kind is :lossy and max(entry.position, start) == at
 }
