@@ -27,7 +27,7 @@ pub fn HandleTable.new() -> HandleTable {
   HandleTable { entries: IdMap.new(), ordinary_entries: Subset.new(), next_serial: 0 }
 }
 
-pub fn HandleTable.add(edit self, position: Int, kind: Kind, is_mark: Bool) -> Id<Entry> {
+pub inline fn HandleTable.add(edit self, position: Int, kind: Kind, is_mark: Bool) -> Id<Entry> {
   @ordinary_entries.push(is_member: kind is :ordinary)
   serial = @next_serial
   @next_serial += 1
@@ -86,7 +86,7 @@ pub fn HandleTable.remove(edit self, id: Id<Entry>) {
   // gap's index has to be found first, while the id still has one.
   index = @entries.position_of(id)
   @ordinary_entries.swap_remove(index)
-  _ = @entries.remove(id)
+  _ = @entries.remove(id) else panic("the caller has checked the handle")
   prove @entries.values == swap_removed(before.entries.values, index)
     and removed == before.entries.values[index]
 }

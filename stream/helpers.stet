@@ -30,7 +30,8 @@ fn Stream.entry_unless_behind(self, handle: Handle) -> Entry {
   entry
 }
 
-fn Stream.open(edit self, position: Int, kind: Kind, is_mark: Bool = false) -> Handle {
+// This and `HandleTable.add` are `inline`, which makes backtracking about 5% faster.
+inline fn Stream.open(edit self, position: Int, kind: Kind, is_mark: Bool = false) -> Handle {
   proved require @buffer.holds.is_held_at(position)
 
   @buffer.hold(position, kind)
